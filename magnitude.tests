@@ -1,0 +1,73 @@
+test "a float comes back as it went in" (number: F64) {
+  if not number.is_finite() {
+    expect Magnitude(number) fails :not_finite
+  } else if number.abs() >= F64.smallest_normal() {
+    expect Magnitude(number).to_float() == number
+  }
+}
+
+test "the ends of the normal floats have no layers" {
+  number = each(F64.max_value(), -F64.max_value(), F64.smallest_normal())
+  expect Magnitude(number).parts().layers == 0
+  expect Magnitude(number).to_float() == number
+}
+
+test "infinities and NaN are refused" {
+  expect Magnitude(each(F64.infinity(), -F64.infinity(), F64.nan())) fails :not_finite
+}
+
+test "a subnormal float becomes a reciprocal" {
+  expect Magnitude(-1e-310).parts()
+    == Parts { sign: -1, is_reciprocal: true, layers: 1, top: 310.0 }
+  expect Magnitude(-1e-310).to_float() == -1e-310
+  expect Magnitude(5e-324).to_float() == 5e-324
+  expect Magnitude(F64.smallest_normal().nextafter(0.0)) < Magnitude(F64.smallest_normal())
+}
+
+test "there is only one zero" {
+  expect Magnitude(-0.0).parts().top.bits() == 0
+  expect Magnitude(-0.0) == zero and zero.negated() == zero
+  expect zero.negated().to_float().map(number => number.bits()) == 0
+}
+
+test "each layer starts just where the one before it ends" {
+  expect max_float == F64.max_value() and min_float == F64.smallest_normal()
+  expect F64(10).pow(min_top) > max_float
+  expect F64(10).pow(min_top.nextafter(0.0)) <= max_float
+  expect F64(10).pow(-min_reciprocal_top) < min_float
+  expect F64(10).pow(-min_reciprocal_top.nextafter(0.0)) >= min_float
+}
+
+test "a value that no float can hold isn't given as one" {
+  expect stack(each(1, 2, -1, -2), 400.0).to_float() is none
+}
+
+test "only a whole number whose digits are all known is given as an Int" {
+  expect Magnitude.from_int(1 - max_exact).to_int() == 1 - max_exact
+  expect Magnitude.from_int(max_exact + 1).to_int() is none
+  expect Magnitude(2.5).to_int() is none
+  expect stack(1, 400.0).to_int() is none
+}
+
+test "values are ordered across layers and signs" {
+  positives = [
+    stack(-max_layers, max_float),
+    stack(-2, 400.0),
+    stack(-2, min_top),
+    stack(-1, max_float),
+    stack(-1, min_reciprocal_top),
+    Magnitude(min_float),
+    one,
+    Magnitude(max_float),
+    stack(1, min_top),
+    stack(1, max_float),
+    stack(2, min_top),
+    stack(2, 400.0),
+    stack(max_layers, max_float),
+  ]
+
+  rising = positives.reversed().map(value => value.negated()) + [zero] + positives
+  for i, a in rising {
+    for j, b in rising { expect (a < b) == (i < j) and (a == b) == (i == j) }
+  }
+}
