@@ -1,0 +1,48 @@
+// Laws that relate several calls. They use only what a caller can see.
+import ./magnitude { Magnitude, Parts }
+
+// Whether one stack of tens is less than another. A taller stack is always the greater, because
+// each layer's range starts where the one before it ends.
+spec fn is_lower_stack(a: Parts, b: Parts) -> Bool {
+  a.layers < b.layers or (a.layers == b.layers and a.top < b.top)
+}
+
+// Whether `a` is nearer to zero than `b`, where neither is zero.
+spec fn is_smaller(a: Parts, b: Parts) -> Bool {
+  if a.is_reciprocal != b.is_reciprocal { return a.is_reciprocal }
+  if a.is_reciprocal { is_lower_stack(b, a) } else { is_lower_stack(a, b) }
+}
+
+spec fn is_less(a: Parts, b: Parts) -> Bool {
+  if a.sign != b.sign { return a.sign < b.sign }
+  (a.sign > 0 and is_smaller(a, b)) or (a.sign < 0 and is_smaller(b, a))
+}
+
+pub proof fn comparisons_follow_the_parts(a: Magnitude, b: Magnitude) {
+  claim (a < b) == is_less(a.parts(), b.parts())
+  claim (a == b) == (a.parts() == b.parts())
+}
+
+// A NaN in a value would break these, and with them every sort.
+pub proof fn the_order_is_total(a: Magnitude, b: Magnitude, c: Magnitude) {
+  claim a < b or a == b or b < a
+  claim not (a < b and b < a) and not (a < b and a == b)
+  claim if a < b and b < c { a < c }
+}
+
+pub proof fn negating_reverses_the_order(a: Magnitude, b: Magnitude) {
+  claim (a < b) == (b.negated() < a.negated())
+  claim a.negated().negated() == a
+}
+
+pub fn floats_keep_their_order(a: F64, b: F64) -> Bool {
+  require is_normal_or_zero(a), is_normal_or_zero(b)
+
+  claim succeeds and result
+
+  (Magnitude(a) < Magnitude(b)) == (a < b) and Magnitude(a).to_float() == a
+}
+
+fn is_normal_or_zero(number: F64) -> Bool {
+  number == 0.0 or F64.smallest_normal() <= number.abs() <= F64.max_value()
+}
