@@ -5,6 +5,8 @@
 
 pub module
 
+part layers
+
 const max_float = 1.7976931348623157e308
 const min_float = 2.2250738585072014e-308  // Smaller floats are subnormal, and have fewer digits.
 
@@ -46,13 +48,23 @@ fn is_normal_form(sign: Sign, level: Level, key: F64) -> Bool {
 // reciprocal if `is_reciprocal` is true, and multiply by `sign`.
 pub data Parts { sign: Sign, is_reciprocal: Bool, layers: Layers, top: F64 }
 
+// The operands as they'd be written on paper. So x is on the left in `x - y`, `x^y` and `x!`, and
+// on the right in `10^x`.
+pub type Operand = left | right
+
+// The result of an operation that can lose an operand. `negligible` names the operand that should
+// have changed the result's size, but was too small to. If both were, it's the right one.
+pub data Outcome { value: Magnitude, negligible: Operand? = none }
+
 // Why an operation has no answer.
-pub type Problem = not_finite
+pub type Problem = not_finite | logarithm_undefined | too_many_layers
 
 pub Problem is Shown {
   fn text(self) -> Text {
     match self {
       :not_finite => "the float is infinite or NaN"
+      :logarithm_undefined => "only a positive number has a logarithm"
+      :too_many_layers => "the result has more layers than an Int can count"
     }
   }
 }
@@ -128,6 +140,9 @@ fn stack(height: Level, top: F64) -> Magnitude {
   Magnitude { sign: 1, level: height, key: if height < 0 { -top } else { top } }
 }
 
+// Whether a float has all of its digits, so that it isn't zero, subnormal, infinite or NaN.
+fn is_normal(number: F64) -> Bool { min_float <= number.abs() <= max_float }
+
 fn from_finite(number: F64) -> Magnitude {
   if number == 0.0 { return zero }
 
@@ -144,13 +159,4 @@ fn outside_floats(exponent: F64) -> Magnitude {
   } else {
     stack(-1, max(-exponent, min_reciprocal_top))
   }
-}
-
-// `pow` is an ulp off for 10^-163, so a whole exponent is converted as the literal would be.
-fn float_exp10(exponent: F64) -> F64 {
-  if exponent.floor() == exponent and exponent.to_int(-400, 400) is some(whole) {
-    return F64.from_decimal(1, whole)
-  }
-
-  F64(10).pow(exponent)
 }

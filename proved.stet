@@ -46,3 +46,11 @@ pub fn floats_keep_their_order(a: F64, b: F64) -> Bool {
 fn is_normal_or_zero(number: F64) -> Bool {
   number == 0.0 or F64.smallest_normal() <= number.abs() <= F64.max_value()
 }
+
+pub fn logarithms_lose_nothing_beyond_floats(value: Magnitude) -> Bool {
+  require value.sign > 0, value.parts().layers >= 2
+
+  claim succeeds and result
+
+  value.log10().exp10().value == value
+}

@@ -1,0 +1,90 @@
+// Values for the tests to try, made only with the calls that a user has.
+import magnitude { Magnitude }
+import random { Rng }
+
+pub const rounds = 200
+
+pub fn whole(number: Int) -> Magnitude { Magnitude.from_int(number) }
+
+// Returns 10^exponent.
+pub fn ten_to(exponent: F64) -> Magnitude { Magnitude.tower(1, exponent) }
+
+// Returns 1 / Magnitude.tower(layers, top).
+pub fn inverse_tower(layers: Int, top: F64) -> Magnitude {
+  Magnitude.tower(layers - 1, top).negated().exp10().value
+}
+
+pub fn largest() -> Magnitude { Magnitude.tower(Int.max_value(), F64.max_value()) }
+
+// Positive values in rising order, at both ends of each kind of layer and around 1 and 2^53.
+pub fn positive_edges() -> List<Magnitude> {
+  [
+    inverse_tower(Int.max_value(), F64.max_value()),
+    inverse_tower(3, 400.0),
+    inverse_tower(2, 308.25471555991675),
+    inverse_tower(1, F64.max_value()),
+    ten_to(-400.0),
+    ten_to(-307.6526555685888),
+    Magnitude(F64.smallest_normal()),
+    Magnitude(1e-20),
+    Magnitude(0.5),
+    Magnitude(F64(1).nextafter(0.0)),
+    whole(1),
+    Magnitude(F64(1).nextafter(2.0)),
+    whole(2),
+    whole(3),
+    whole(10),
+    whole((1 << 53) - 1),
+    whole(1 << 53),
+    Magnitude(1.79769313486215e308),
+    Magnitude(F64.max_value()),
+    ten_to(308.25471555991675),
+    ten_to(400.0),
+    ten_to(1e18),
+    ten_to(F64.max_value()),
+    Magnitude.tower(2, 308.25471555991675),
+    Magnitude.tower(3, 400.0),
+    Magnitude.tower(Int.max_value() - 1, 400.0),
+    largest(),
+  ]
+}
+
+pub fn edges() -> List<Magnitude> {
+  positives = positive_edges()
+  positives.reversed().map(value => value.negated()) + [magnitude.zero] + positives
+}
+
+// Draws a positive value. Many are near where floats end, since the formulas change there.
+pub fn any_positive(edit rng: Rng) -> Magnitude {
+  spread = F64(10).pow(-16.0 * rng.float())
+  exponent = match rng.below(8) {
+    0 => return whole(rng.between(1, 1000))
+    1 => Magnitude(spread)
+    2 => Magnitude(20.0 * rng.float())
+    3 => Magnitude(700.0 * rng.float())
+    4 => Magnitude(308.25471555991675 + spread * (rng.float() - 0.5))
+    5 => Magnitude(307.6526555685888 + spread * (rng.float() - 0.5))
+    6 => ten_to(20.0 * rng.float())
+    else => Magnitude.tower(rng.between(1, 6), 400.0 * rng.float())
+  }
+
+  with_any_sign(edit rng, exponent).exp10().value
+}
+
+pub fn any_nonzero(edit rng: Rng) -> Magnitude {
+  size = any_positive(edit rng)
+  with_any_sign(edit rng, size)
+}
+
+fn with_any_sign(edit rng: Rng, size: Magnitude) -> Magnitude {
+  if rng.chance(0.5) { size.negated() } else { size }
+}
+
+// Whether a value has these layers, and a top that agrees with this one to 14 digits. Negative
+// layers mean a reciprocal, and a negative top means a negative value.
+pub fn is_about(value: Magnitude, layers: Int, top: F64) -> Bool {
+  parts = value.parts()
+  parts.layers == layers.abs()
+    and parts.is_reciprocal == (layers < 0)
+    and (F64(parts.sign) * parts.top).is_near(top, 1e-14 * top.abs())
+}
