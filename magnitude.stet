@@ -5,7 +5,7 @@
 
 pub module
 
-part layers
+part layers, sums, products
 
 const max_float = 1.7976931348623157e308
 const min_float = 2.2250738585072014e-308  // Smaller floats are subnormal, and have fewer digits.
@@ -19,6 +19,8 @@ const min_reciprocal_top = 307.6526555685888
 const max_exact = 9_007_199_254_740_992
 
 const max_layers = 9_223_372_036_854_775_807
+
+const ln_10 = 2.302585092994046
 
 pub type Sign = Int where -1 <= it <= 1
 pub type Layers = Int where it >= 0
@@ -57,12 +59,13 @@ pub type Operand = left | right
 pub data Outcome { value: Magnitude, negligible: Operand? = none }
 
 // Why an operation has no answer.
-pub type Problem = not_finite | logarithm_undefined | too_many_layers
+pub type Problem = not_finite | division_by_zero | logarithm_undefined | too_many_layers
 
 pub Problem is Shown {
   fn text(self) -> Text {
     match self {
       :not_finite => "the float is infinite or NaN"
+      :division_by_zero => "division by zero"
       :logarithm_undefined => "only a positive number has a logarithm"
       :too_many_layers => "the result has more layers than an Int can count"
     }
@@ -75,6 +78,9 @@ pub const one: Magnitude = Magnitude { sign: 1, level: 0, key: 1.0 }
 // Converts a float, as in `Magnitude(2.5)`. It's exact, unless the float is subnormal.
 pub fn Magnitude.new(number: F64) -> Magnitude fails Problem {
   claim fails == not number.is_finite()
+  claim if is_normal(number) {
+    succeeds and result.is_plain() and identical(result.key, number)
+  }
 
   if not number.is_finite() { fail :not_finite }
   from_finite(number)
@@ -144,6 +150,8 @@ fn stack(height: Level, top: F64) -> Magnitude {
 fn is_normal(number: F64) -> Bool { min_float <= number.abs() <= max_float }
 
 fn from_finite(number: F64) -> Magnitude {
+  claim if number == 0.0 or is_normal(number) { result.is_plain() and result.key == number }
+
   if number == 0.0 { return zero }
 
   size = number.abs()

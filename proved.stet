@@ -54,3 +54,26 @@ pub fn logarithms_lose_nothing_beyond_floats(value: Magnitude) -> Bool {
 
   value.log10().exp10().value == value
 }
+
+// IEEE 754 makes a float sum exact whenever the answer fits, so this covers whole numbers to 2^53.
+pub fn sums_agree_with_floats(a: F64, b: F64) -> Bool {
+  require is_normal_or_zero(a), is_normal_or_zero(b), is_normal_or_zero(a + b)
+
+  claim succeeds and result
+
+  spec has_zero = a == 0.0 or b == 0.0
+  (x, y) = (Magnitude(a), Magnitude(b))
+  total = x.add(y).value
+  prove total.to_float() == a + b by { cases has_zero }
+  total.to_float() == a + b
+}
+
+// A float product of zero is left out unless a factor is zero, since it has underflowed.
+pub fn products_agree_with_floats(a: F64, b: F64) -> Bool {
+  require is_normal_or_zero(a), is_normal_or_zero(b), is_normal_or_zero(a * b)
+  require a * b != 0.0 or a == 0.0 or b == 0.0
+
+  claim succeeds and result
+
+  Magnitude(a).mul(Magnitude(b)).value.to_float() == a * b
+}

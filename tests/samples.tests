@@ -1,5 +1,5 @@
 // Values for the tests to try, made only with the calls that a user has.
-import magnitude { Magnitude }
+import magnitude { Magnitude, Problem }
 import random { Rng }
 
 pub const rounds = 200
@@ -87,4 +87,35 @@ pub fn is_about(value: Magnitude, layers: Int, top: F64) -> Bool {
   parts.layers == layers.abs()
     and parts.is_reciprocal == (layers < 0)
     and (F64(parts.sign) * parts.top).is_near(top, 1e-14 * top.abs())
+}
+
+// Calls `check` with random pairs. Some are close in size, which two separate draws seldom are.
+pub fn for_pairs(seed: Int, check: fn(Magnitude, Magnitude) fails Problem) {
+  values = edges()
+  var rng = random.new(seed)
+  for _ in 0..rounds {
+    a = any_nonzero(edit rng)
+    check(a, any_nonzero(edit rng))
+    check(a, near(edit rng, a))
+    check(a, values[rng.below(values.size)])
+  }
+}
+
+pub fn for_edge_pairs(check: fn(Magnitude, Magnitude) fails Problem) {
+  values = edges()
+  for a in values {
+    for b in values { check(a, b) }
+  }
+}
+
+fn near(edit rng: Rng, value: Magnitude) -> Magnitude {
+  parts = value.parts()
+  top = parts.top * (1.0 - F64(10).pow(-1.0 - 16.0 * rng.float()))
+  size = if parts.is_reciprocal {
+    inverse_tower(parts.layers, top)
+  } else {
+    Magnitude.tower(parts.layers, top)
+  }
+
+  with_any_sign(edit rng, size)
 }

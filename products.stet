@@ -1,0 +1,61 @@
+// Multiplication and division. Beyond floats, these add and subtract exponents.
+
+part of magnitude
+
+// Returns self * other. While both and their product are normal floats, it's the floats' own
+// product. A negligible operand's sign still counts.
+pub fn Magnitude.mul(self, other: Magnitude) -> Outcome {
+  spec is_right_lost = other.abs() != one and result.value.abs() == @abs()
+  spec is_left_lost = @abs() != one and result.value.abs() == other.abs()
+
+  claim result.value.sign == @sign * other.sign
+  claim (result.negligible == :right) == (result.value != zero and is_right_lost)
+  claim (result.negligible == :left)
+    == (result.value != zero and is_left_lost and not is_right_lost)
+
+  if self == zero or other == zero { return Outcome { value: zero } }
+
+  value = product(self, other)
+  if keeps_size(value, self, other) { return Outcome { value, negligible: :right } }
+  if keeps_size(value, other, self) { return Outcome { value, negligible: :left } }
+  Outcome { value }
+}
+
+// Returns self / divisor. While both and their quotient are normal floats, it's the floats' own
+// quotient.
+pub fn Magnitude.div(self, divisor: Magnitude) -> Outcome fails Problem {
+  claim fails == (divisor == zero)
+
+  if divisor == zero { fail :division_by_zero }
+  if self == zero { return Outcome { value: zero } }
+
+  value = quotient(self, divisor)
+  if keeps_size(value, self, divisor) { return Outcome { value, negligible: :right } }
+  if keeps_size(value, quotient(one, divisor), self) { return Outcome { value, negligible: :left } }
+  Outcome { value }
+}
+
+// Returns 1 / self.
+pub fn Magnitude.reciprocal(self) -> Magnitude fails Problem { one.div(self).value }
+
+// Whether `after` has the size that `before` had, although `factor` should have changed it.
+fn keeps_size(after: Magnitude, before: Magnitude, factor: Magnitude) -> Bool {
+  after.abs() == before.abs() and factor.abs() != one
+}
+
+fn product(a: Magnitude, b: Magnitude) -> Magnitude {
+  if a == zero or b == zero { return zero }
+  if a.is_plain() and b.is_plain() { return float_product(a.key, b.key) }
+  ten_to(sum(a.exponent(), b.exponent())).times_sign(a.sign * b.sign)
+}
+
+fn quotient(a: Magnitude, b: Magnitude) -> Magnitude {
+  require a != zero, b != zero
+
+  are_plain = a.is_plain() and b.is_plain()
+  if are_plain and is_normal(a.key / b.key) { return from_finite(a.key / b.key) }
+
+  exponent = sum(a.exponent(), b.exponent().negated())
+  size = if are_plain { ten_to_outside_floats(exponent) } else { ten_to(exponent) }
+  size.times_sign(a.sign * b.sign)
+}
