@@ -5,7 +5,7 @@
 
 pub module
 
-part layers, sums, products
+part layers, sums, products, powers
 
 const max_float = 1.7976931348623157e308
 const min_float = 2.2250738585072014e-308  // Smaller floats are subnormal, and have fewer digits.
@@ -21,6 +21,7 @@ const max_exact = 9_007_199_254_740_992
 const max_layers = 9_223_372_036_854_775_807
 
 const ln_10 = 2.302585092994046
+const log10_e = 0.4342944819032518
 
 pub type Sign = Int where -1 <= it <= 1
 pub type Layers = Int where it >= 0
@@ -59,14 +60,23 @@ pub type Operand = left | right
 pub data Outcome { value: Magnitude, negligible: Operand? = none }
 
 // Why an operation has no answer.
-pub type Problem = not_finite | division_by_zero | logarithm_undefined | too_many_layers
+pub type Problem =
+  | not_finite
+  | division_by_zero
+  | logarithm_undefined
+  | not_real
+  | sign_unknown
+  | too_many_layers
 
 pub Problem is Shown {
   fn text(self) -> Text {
     match self {
       :not_finite => "the float is infinite or NaN"
       :division_by_zero => "division by zero"
-      :logarithm_undefined => "only a positive number has a logarithm"
+      :logarithm_undefined =>
+        "a logarithm needs a positive number, and a positive base that isn't 1"
+      :not_real => "a negative number has no fractional powers"
+      :sign_unknown => "the exponent is too large to tell whether it's odd or even"
       :too_many_layers => "the result has more layers than an Int can count"
     }
   }

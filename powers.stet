@@ -1,0 +1,90 @@
+// Powers and logarithms to any base.
+
+part of magnitude
+
+// Returns self^exponent, where 0^0 is 1. If self is negative, the exponent has to be whole and
+// under 2^53 in size, since the result's sign depends on its last digit.
+//
+// The exponent is negligible if the result has the size that an exponent of 0, 1 or -1 would give.
+// The base is negligible if the result has the size that a base of 10 or 0.1 would give.
+pub fn Magnitude.pow(self, exponent: Magnitude) -> Outcome fails Problem {
+  if exponent == zero { return Outcome { value: one } }
+  if self == zero {
+    if exponent < zero { fail :division_by_zero }
+    return Outcome { value: zero }
+  }
+
+  sign = if @sign < 0 and exponent.is_odd() { -1 } else { 1 }
+  outcome = positive_power(@abs(), exponent)
+  Outcome { ..outcome, value: outcome.value.times_sign(sign) }
+}
+
+// Returns e^self.
+pub fn Magnitude.exp(self) -> Outcome fails Problem {
+  if @is_plain() and is_normal(@key.exp()) {
+    return exponential_outcome(self, from_finite(@key.exp()))
+  }
+
+  exponential_outcome(self, product(self, from_finite(log10_e)).exp10().value)
+}
+
+// Returns the natural logarithm.
+pub fn Magnitude.ln(self) -> Magnitude fails Problem {
+  claim fails == (self <= zero)
+
+  if @sign <= 0 { fail :logarithm_undefined }
+  if @is_plain() { from_finite(@key.ln()) } else { product(@exponent(), from_finite(ln_10)) }
+}
+
+// Returns the logarithm to `base`. If self is a whole power of the base, and both are floats, the
+// result is exactly that whole number.
+pub fn Magnitude.log(self, base: Magnitude) -> Outcome fails Problem {
+  if base == one { fail :logarithm_undefined }
+
+  outcome = @log10().div(base.log10())
+  if @is_plain() and base.is_plain() {
+    nearest = outcome.value.key.round()
+    if base.key.pow(nearest) == @key { return Outcome { value: from_finite(nearest) } }
+  }
+
+  outcome
+}
+
+fn Magnitude.is_odd(self) -> Bool fails Problem {
+  if not @is_whole() { fail :not_real }
+
+  number = @to_int() else fail :sign_unknown
+  number % 2 != 0
+}
+
+fn positive_power(base: Magnitude, exponent: Magnitude) -> Outcome fails Problem {
+  require base > zero, exponent != zero
+
+  if base == one { return Outcome { value: one } }
+
+  are_plain = base.is_plain() and exponent.is_plain()
+  if are_plain {
+    power = base.key.pow(exponent.key)
+    if is_normal(power) {
+      return power_outcome(base, exponent, from_finite(power), false)
+    }
+  }
+
+  log = base.exponent().mul(exponent)
+  value = if are_plain { ten_to_outside_floats(log.value) } else { log.value.exp10().value }
+  power_outcome(base, exponent, value, is_base_lost: log.negligible == :left)
+}
+
+fn power_outcome(
+  base: Magnitude,
+  exponent: Magnitude,
+  value: Magnitude,
+  is_base_lost: Bool,
+) -> Outcome {
+  first_power = if exponent > zero { base } else { quotient(one, base) }
+  if value == one or keeps_size(value, first_power, exponent) {
+    return Outcome { value, negligible: :right }
+  }
+
+  Outcome { value, negligible: if is_base_lost { :left } else { none } }
+}

@@ -1,0 +1,99 @@
+import big { Integer }
+import magnitude { Magnitude, Outcome, one, zero }
+import ./exact { agrees }
+import ./samples { for_edge_pairs, for_pairs, is_about, largest, ten_to, whole }
+
+test "whole powers agree with big integers" {
+  for base in -30..=30 {
+    for exponent in List.filled_by(55, i => i) + [215, 1023, 1024, 1025, 3000] {
+      power = whole(base).pow(whole(exponent))
+      expect agrees(power.value, Integer.from_int(base).pow(exponent))
+      expect power.negligible is none
+    }
+  }
+}
+
+test "powers climb and descend the layers" {
+  // 3^3^3^3 is 10^3638334640024.0996…, and the next one has 3^3^3^3 * log10(3) as its exponent.
+  four_threes = whole(3).pow(whole(3).pow(whole(27)).value).value
+  expect is_about(four_threes, 1, 3638334640024.09969)
+  expect is_about(whole(3).pow(four_threes).value, 2, 3638334640023.77831)
+  expect is_about(Magnitude(0.5).pow(ten_to(400.0)).value, -2, 399.478609772345675)
+  expect ten_to(400.0).pow(Magnitude(-0.5)).value == Magnitude(1e-200)
+  expect Magnitude.tower(2, 400.0).pow(ten_to(-399.0)).value == Magnitude(1e10)
+}
+
+test "a power that has no answer fails" {
+  expect zero.pow(whole(-1)) fails :division_by_zero
+  expect whole(-8).pow(each(Magnitude(0.5), ten_to(-400.0))) fails :not_real
+  expect whole(-1).pow(each(whole(1 << 53), ten_to(400.0))) fails :sign_unknown
+  expect whole(-1).pow(whole((1 << 53) - 1)).value == whole(-1)
+  expect whole(2).pow(largest()) fails :too_many_layers
+}
+
+test "a base or an exponent that's too small is named" {
+  tall = Magnitude.tower(3, 400.0)
+  expect tall.pow(whole(2)) == Outcome { value: tall, negligible: :right }
+  expect tall.pow(whole(-2)) == Outcome { value: tall.reciprocal(), negligible: :right }
+  expect whole(2).pow(tall) == Outcome { value: tall.exp10().value, negligible: :left }
+  expect whole(2).pow(Magnitude(1e-30)) == Outcome { value: one, negligible: :right }
+  expect ten_to(-400.0).exp() == Outcome { value: one, negligible: :right }
+  expect tall.log(whole(2)) == Outcome { value: tall.log10(), negligible: :right }
+}
+
+test "an operand that's meant to change nothing isn't called negligible" {
+  tall = Magnitude.tower(3, 400.0)
+  expect tall.pow(each(zero, one, whole(-1))).negligible is none
+  expect each(zero, one, whole(10)).pow(tall).negligible is none
+  expect tall.log(whole(10)).negligible is none
+  expect zero.exp() == Outcome { value: one }
+}
+
+test "exp and ln carry on past the floats" {
+  expect is_about(one.exp().value, 0, 2.71828182845904524)
+  expect is_about(whole(1000).exp().value, 1, 434.294481903251828)
+  expect is_about(whole(-1000).exp().value, -1, 434.294481903251828)
+  expect is_about(ten_to(400.0).exp().value, 2, 399.637784311300537)
+  expect is_about(whole(2).ln(), 0, 0.693147180559945309)
+  expect is_about(ten_to(-1000.0).ln(), 0, -2302.58509299404568)
+  expect is_about(Magnitude.tower(2, 400.0).ln(), 1, 400.362215688699463)
+}
+
+test "the logarithm of a whole power is whole" {
+  for base in 2..=30 {
+    for exponent in -100..=100 {
+      power = whole(base).pow(whole(exponent)).value
+      expect power.log(whole(base)) == Outcome { value: whole(exponent) }
+    }
+  }
+}
+
+test "a logarithm can have any positive base but 1" {
+  expect is_about(whole(10).log(whole(2)).value, 0, 3.32192809488736235)
+  expect ten_to(1000.0).log(ten_to(-500.0)).value == whole(-2)
+  expect whole(5).log(each(zero, one, whole(-2))) fails :logarithm_undefined
+  expect each(zero, whole(-2)).log(whole(5)) fails :logarithm_undefined
+  expect each(zero, whole(-2)).ln() fails :logarithm_undefined
+}
+
+fn check_power(signed_base: Magnitude, exponent: Magnitude) {
+  base = signed_base.abs()
+  if base == zero or base == one { return }
+  if exponent.abs() == largest() {
+    expect base.pow(exponent) fails :too_many_layers
+    return
+  }
+
+  power = base.pow(exponent).value
+  expect power > zero
+  expect if (base > one) == (exponent > zero) { power >= one } else { power <= one }
+  expect if (base > one) == (exponent > one) { power >= base } else { power <= base }
+  expect base.pow(one) == Outcome { value: base }
+
+  log = power.log(base).value
+  expect log.sign == exponent.sign or power == one
+}
+
+test "powers of edge cases keep the laws of arithmetic" { for_edge_pairs(check_power) }
+
+test "random powers keep the laws of arithmetic" (seed: Int) { for_pairs(seed, check_power) }
