@@ -66,6 +66,7 @@ pub type Problem =
   | logarithm_undefined
   | not_real
   | sign_unknown
+  | negative_factorial
   | too_many_layers
 
 pub Problem is Shown {
@@ -77,6 +78,7 @@ pub Problem is Shown {
         "a logarithm needs a positive number, and a positive base that isn't 1"
       :not_real => "a negative number has no fractional powers"
       :sign_unknown => "the exponent is too large to tell whether it's odd or even"
+      :negative_factorial => "a negative number has no factorial"
       :too_many_layers => "the result has more layers than an Int can count"
     }
   }

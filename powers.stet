@@ -1,4 +1,4 @@
-// Powers and logarithms to any base.
+// Powers, factorials, and logarithms to any base.
 
 part of magnitude
 
@@ -48,6 +48,30 @@ pub fn Magnitude.log(self, base: Magnitude) -> Outcome fails Problem {
   }
 
   outcome
+}
+
+// Returns self!, which for a fraction is gamma(self + 1).
+pub fn Magnitude.factorial(self) -> Outcome fails Problem {
+  if @sign < 0 { fail :negative_factorial }
+  if self == zero or self == one { return Outcome { value: one } }
+
+  value = positive_factorial(self)
+  Outcome { value, negligible: if value == one { :left } else { none } }
+}
+
+fn positive_factorial(n: Magnitude) -> Magnitude fails Problem {
+  if n.is_tiny() { return one }
+  if n.is_plain() {
+    gamma = (n.key + 1.0).gamma()
+    if gamma.is_finite() { return from_finite(gamma) }
+
+    ln_gamma = (n.key + 1.0).ln_gamma()
+    if ln_gamma.is_finite() { return outside_floats(ln_gamma / ln_10) }
+  }
+
+  // n is over 10^305, so (n / e)^n is the only part of Stirling's formula that reaches the top
+  // float.
+  product(n, sum(n.exponent(), from_finite(-log10_e))).exp10().value
 }
 
 fn Magnitude.is_odd(self) -> Bool fails Problem {
