@@ -5,7 +5,7 @@
 
 pub module
 
-part layers, sums, products, powers
+part layers, sums, products, powers, printing
 
 const max_float = 1.7976931348623157e308
 const min_float = 2.2250738585072014e-308  // Smaller floats are subnormal, and have fewer digits.
