@@ -5,7 +5,7 @@
 
 pub module
 
-part layers, sums, products, powers, printing
+part layers, sums, products, powers, printing, parsing
 
 const max_float = 1.7976931348623157e308
 const min_float = 2.2250738585072014e-308  // Smaller floats are subnormal, and have fewer digits.
@@ -62,6 +62,7 @@ pub data Outcome { value: Magnitude, negligible: Operand? = none }
 // Why an operation has no answer.
 pub type Problem =
   | not_finite
+  | unreadable
   | division_by_zero
   | logarithm_undefined
   | not_real
@@ -73,6 +74,7 @@ pub Problem is Shown {
   fn text(self) -> Text {
     match self {
       :not_finite => "the float is infinite or NaN"
+      :unreadable => "the text isn't a number such as 12.5, 4e2567 or 10^10^400"
       :division_by_zero => "division by zero"
       :logarithm_undefined =>
         "a logarithm needs a positive number, and a positive base that isn't 1"

@@ -32,7 +32,8 @@ pub fn Magnitude.format(self, digits: Digits) -> Text {
   @prefix(@layers() - 1) + format_power(exponent, digits)
 }
 
-// Writes the stack as it's stored, as in `10^1000.5`, with every digit of the top float.
+// Writes the stack as it's stored, as in `10^1000.5`, with every digit of the top float. `parse`
+// reads that back as the same value, so it's the form to save.
 pub fn Magnitude.exact_text(self) -> Text { "{@prefix(@layers())}{@top()}" }
 
 fn Magnitude.minus_sign(self) -> Str {

@@ -1,0 +1,73 @@
+// Reading the notations that printing.stet writes.
+
+part of magnitude
+
+// One or more tens in a row, with the sign that's written before them.
+type Run { sign: Sign, tens: Layers }
+
+// Reads a decimal number with an exponent of any length, such as `-12.5` or `4.02e2567`. Any number
+// of `10^` or `(10^)^7 ` may come before it, each with its own sign.
+pub fn Magnitude.parse(text: Str) -> Magnitude fails Problem {
+  var runs = List<Run>(), rest = text
+  while read_run(rest) is some((run, after)) {
+    decreases rest.size
+
+    runs.push(run)
+    rest = after
+  }
+
+  (sign, unsigned) = split_sign(rest)
+  var value = read_decimal(unsigned).times_sign(sign)
+  for run in reverse runs { value = value.raised(run.tens).times_sign(run.sign) }
+  value
+}
+
+// Returns the run that the text starts with, if any, and the text after it.
+fn read_run(text: Str) -> (Run, Str)? fails Problem {
+  claim if succeeds and result is some((_, rest)) { rest.size < text.size }
+
+  (sign, unsigned) = split_sign(text)
+  if unsigned.strip_prefix("10^") is some(rest) { return (Run { sign, tens: 1 }, rest) }
+
+  counted = try unsigned.strip_prefix("(10^)^")
+  (count, after) = counted.cut(' ')
+  rest = after else fail :unreadable
+  if not is_digits(count) { fail :unreadable }
+  (Run { sign, tens: count.to_int() else fail :too_many_layers }, rest)
+}
+
+fn read_decimal(text: Str) -> Magnitude fails Problem {
+  (mantissa, exponent_text) = text.cut(if text.has('E') { 'E' } else { 'e' })
+  (whole, fraction) = mantissa.cut('.')
+  digits = whole + (fraction else "")
+  (exponent_sign, exponent_digits) = split_sign(exponent_text else "0")
+  if not is_digits(digits) or not is_digits(exponent_digits) { fail :unreadable }
+
+  if text.to_float() is some(number) and is_normal(number) { return from_finite(number) }
+  if digits.bytes.all(digit => digit == '0') { return zero }
+
+  exponent = read_whole(exponent_digits).times_sign(exponent_sign)
+  ten_to_outside_floats(sum(exponent, from_finite(digits_log10(digits, whole.size))))
+}
+
+fn read_whole(digits: Str) -> Magnitude {
+  if digits.to_float() is some(number) { return from_finite(number) }
+  outside_floats(digits_log10(digits, digits.size))
+}
+
+// The logarithm of the number that these digits spell, with a point after `whole_size` of them.
+fn digits_log10(digits: Str, whole_size: Size) -> F64 {
+  first = digits.bytes.find_where(digit => digit != '0') else panic("zero has no logarithm")
+  mantissa = "{digits[first..first + 1]}.{digits[first + 1..]}".to_float()
+    else panic("the digits were checked")
+
+  F64(whole_size - first - 1) + mantissa.log10()
+}
+
+fn split_sign(text: Str) -> (Sign, Str) {
+  if text.strip_prefix("-") is some(rest) { (-1, rest) } else { (1, text.trim_prefix("+")) }
+}
+
+fn is_digits(text: Str) -> Bool {
+  not text.is_empty() and text.bytes.all(byte => byte.is_digit())
+}

@@ -1,0 +1,82 @@
+import big { Integer }
+import magnitude { Digits, Magnitude, one, zero }
+import random
+import ./exact { agrees }
+import ./samples { any_nonzero, edges, inverse_tower, is_about, rounds, ten_to, whole }
+
+test "a float's notations are read as the float" {
+  text = each("12", "-12.5", "+.5", "5.", "1E3", "1.5e+20", "0001e-0007", "1.7976931348623157e308")
+  expect Magnitude.parse(text).to_float() == text.to_float()
+}
+
+test "zero is zero with any sign or exponent" {
+  expect Magnitude.parse(each("0", "-0.0", "0e999999999999999999999999")) == zero
+}
+
+test "an exponent can be beyond a float's" {
+  expect Magnitude.parse("1e400") == ten_to(400.0)
+  expect Magnitude.parse("-0.001e-397") == ten_to(-400.0).negated()
+  expect is_about(Magnitude.parse("2e308"), 1, 308.301029995663981)
+  expect Magnitude.parse("1.797693134862316e308") > Magnitude(F64.max_value())
+  expect Magnitude.parse("1e-1" + "0".repeat(400)) == inverse_tower(2, 400.0)
+}
+
+test "a number can have any count of digits" {
+  exact = Integer.from_int(-7).pow(2001)
+  expect agrees(Magnitude.parse(exact.decimal()), exact)
+  expect Magnitude.parse("0." + "0".repeat(999) + "1") == ten_to(-1000.0)
+  expect Magnitude.parse("1" + "0".repeat(1000) + "e-1000") == one
+}
+
+test "a stack of tens is brought to its normal form" {
+  expect Magnitude.parse("10^2") == whole(100)
+  expect Magnitude.parse("-10^-10^2") == Magnitude(-1e-100)
+  expect Magnitude.parse("(10^)^0 -3") == whole(-3)
+  expect Magnitude.parse("10^(10^)^6 1e10") == Magnitude.tower(7, 1e10)
+  expect Magnitude.parse("10^".repeat(10_000) + "400") == Magnitude.tower(10_000, 400.0)
+}
+
+test "text that isn't a number is refused" {
+  bad_decimals = ["", "-", ".", "e5", "1e", "1e1.5", "1e2E3", "1.2.3", "--1", "+-1", " 1", "1,000"]
+  bad_stacks = ["10^", "2^3", "10^2^3", "(10^)^3", "(10^)^ 3", "(10^)^-1 3", "(10^)^2  3"]
+  for text in bad_decimals.list() + bad_stacks.list() + ["inf", "NaN", "1é"] {
+    expect Magnitude.parse(text) fails :unreadable
+  }
+}
+
+test "a stack that's too tall is refused" {
+  expect Magnitude.parse("(10^)^9223372036854775808 400") fails :too_many_layers
+  expect Magnitude.parse("(10^)^9223372036854775807 1e400") fails :too_many_layers
+  expect Magnitude.parse("10^(10^)^9223372036854775807 400") fails :too_many_layers
+}
+
+test "any jumble of the notation is either read or refused" (seed: Int) {
+  pieces = ["10^", "(10^)^", " ", "-", "+", ".", "e", "0", "1", "308", "99999999999999999", "é"]
+  var rng = random.new(seed)
+  for _ in 0..rounds {
+    var text = ""
+    for _ in 0..rng.below(8) { text.add(pieces[rng.below(pieces.size)]) }
+    value = Magnitude.parse(text) catch _ { continue }
+    expect Magnitude.parse(value.exact_text()) == value
+  }
+}
+
+test "the exact text of an edge case reads back as the same value" {
+  for value in edges() { expect Magnitude.parse(value.exact_text()) == value }
+}
+
+test "what's printed reads back as the value, or as its rounding" (seed: Int, digits: Digits) {
+  var rng = random.new(seed)
+  for _ in 0..rounds {
+    value = any_nonzero(edit rng)
+    expect Magnitude.parse(value.exact_text()) == value
+
+    text = value.format(digits)
+    rounded = Magnitude.parse(text)
+    expect rounded.sign == value.sign
+    (a, b) = (value.parts(), rounded.parts())
+    if a.layers == b.layers {
+      expect a.top.is_near(b.top, a.top * 5.1 * F64(10).powi(-min(digits, 13)))
+    }
+  }
+}
