@@ -1,0 +1,84 @@
+// Sums of geometric series.
+
+part of magnitude
+
+// The terms first, first * ratio, first * ratio^2 and so on.
+pub data Series { first: Magnitude, ratio: Magnitude }
+
+// Up to this many terms are added one by one, which is exact wherever floats can be. With a whole
+// ratio other than 0, 1 or -1, the sum of any more is beyond 2^53.
+const max_stepped_terms = 64
+
+// Adding or subtracting a float this small leaves 1 as it was. It's 2^-54.
+const lost_beside_one = 5.551115123125783e-17
+
+// Returns the sum of the first `count` terms. Its operands are the terms, so `negligible` is
+// `:left` if a growing series would have the same sum without its first term, and `:right` if any
+// other would have the same sum without its last.
+pub fn Series.sum(self, count: Magnitude) -> Outcome fails Problem {
+  if count < zero or not count.is_whole() { fail :invalid_count }
+  if @first == zero { return Outcome { value: zero } }
+
+  multiple = unit_sum(@ratio, count)
+  value = product(@first, multiple)
+  if count <= one or @ratio == zero { return Outcome { value } }
+
+  if @ratio.abs() > one {
+    without_first = product(@first, sum(multiple, one.negated()))
+    return Outcome { value, negligible: if without_first == value { :left } else { none } }
+  }
+
+  without_last = @total(sum(count, one.negated()))
+  Outcome { value, negligible: if without_last == value { :right } else { none } }
+}
+
+fn Series.total(self, count: Magnitude) -> Magnitude fails Problem {
+  product(@first, unit_sum(@ratio, count))
+}
+
+// Returns 1 + ratio + ratio^2 + …, to `count` terms.
+fn unit_sum(ratio: Magnitude, count: Magnitude) -> Magnitude fails Problem {
+  if count <= one or ratio == one { return count }
+  if ratio == zero or ratio.is_tiny() { return one }
+
+  if ratio.is_plain() {
+    if has_converged(ratio.key, count) { return from_finite(endless_sum(ratio.key)) }
+    if stepped_sum(ratio, count) is some(total) { return from_finite(total) }
+  }
+
+  // The sum is (ratio^count - 1) / (ratio - 1).
+  power = ratio.pow(count).value
+  growth = sum(ratio, one.negated())
+  if power.is_plain() {
+    is_near_one = 0.5 < power.key < 2.0
+    rise = if is_near_one { (count.key * ratio.top().ln()).expm1() } else { power.key - 1.0 }
+    return from_finite(rise).div(growth).value
+  }
+
+  // The 1 is lost, so this works from the last term. Dividing the power by `growth` would be wrong
+  // in a tall stack, where the two are equal, and would lose digits where the sum fits a float.
+  last_term = ratio.pow(sum(count, one.negated())).value
+  product(last_term, quotient(ratio, growth))
+}
+
+// Whether the terms after the first `count` are too small to change the sum.
+fn has_converged(ratio: F64, count: Magnitude) -> Bool {
+  ratio.abs() < 1.0 and (not count.is_plain() or ratio.abs().pow(count.key) <= lost_beside_one)
+}
+
+// What a unit sum converges to, for a ratio between -1 and 1.
+fn endless_sum(ratio: F64) -> F64 { 1.0 / (1.0 - ratio) }
+
+// Adds up a short series by Horner's rule. It returns none if that would overflow, or if the terms
+// are fractions with alternating signs, whose rounding errors would outgrow their sum.
+fn stepped_sum(ratio: Magnitude, count: Magnitude) -> F64? {
+  terms = try count.to_int()
+  if terms > max_stepped_terms or (ratio < zero and not ratio.is_whole()) { return none }
+
+  var total = 0.0
+  for _ in 0..terms { total = total * ratio.key + 1.0 }
+
+  // Rounding mustn't take a shrinking series past what it converges to.
+  if ratio < one and ratio > zero { return min(total, endless_sum(ratio.key)) }
+  if total.is_finite() { total } else { none }
+}

@@ -1,0 +1,78 @@
+import big { Integer }
+import magnitude { Magnitude, Outcome, Series, one, zero }
+import ./exact { agrees }
+import ./samples { for_edge_pairs, is_about, largest, ten_to, whole }
+
+fn unit(ratio: F64) -> Series { Series { first: one, ratio: Magnitude(ratio) } }
+
+test "sums of whole terms agree with big integers" {
+  first = each(1, -3, 1_000_003)
+  for ratio in [-94_906_265, -10, -3, -2, -1, 0, 1, 2, 3, 7, 10, 94_906_265] {
+    series = Series { first: whole(first), ratio: whole(ratio) }
+    var term = Integer.from_int(first), total = Integer.from_int(0)
+    for count in 0..400 {
+      expect agrees(series.sum(whole(count)).value, total)
+      total = total.add(term)
+      term = term.mul_int(ratio)
+    }
+  }
+}
+
+test "sums of fractions agree with exact fractions" {
+  // These ratios are multiples of 2^-40, and some are very near 1 or -1.
+  scale = 1 << 40
+  for numerator in [scale + 1, scale - 1, scale / 3, scale * 23 / 20, scale * 9 / 10, 5] {
+    for signed in [numerator, -numerator] {
+      series = unit(F64(signed) / F64(scale))
+
+      // The sum so far is total / denominator.
+      var total = Integer.from_int(1), denominator = Integer.from_int(1)
+      for count in 1..150 {
+        exact = total.divide_to_float(denominator) else panic("the sum fits a float")
+        expect is_about(series.sum(whole(count)).value, 0, exact)
+        denominator = denominator.mul_int(scale)
+        total = total.mul_int(signed).add(denominator)
+      }
+    }
+  }
+}
+
+test "the count can be beyond floats" {
+  count = ten_to(400.0)
+  expect is_about(unit(2.0).sum(count).value, 2, 399.478609772345675)
+  expect unit(1.0).sum(count).value == count
+  expect unit(0.5).sum(each(count, largest())).value == whole(2)
+  expect unit(-0.25).sum(count).value == Magnitude(0.8)
+}
+
+test "the ratio can be beyond floats" {
+  tall = Magnitude.tower(3, 400.0)
+  expect Series { first: one, ratio: ten_to(400.0) }.sum(whole(3)).value == ten_to(800.0)
+  expect Series { first: one, ratio: tall }.sum(whole(2)).value == tall
+  expect Series { first: one, ratio: tall.negated() }.sum(whole(2)).value == tall.negated()
+  expect Series { first: whole(5), ratio: tall.reciprocal() }.sum(tall).value == whole(5)
+}
+
+test "a term that's too small is reported, by the end that it's at" {
+  expect unit(each(2.0, 0.5, 1.0, -1.0, 0.0, -0.5)).sum(whole(each(0, 1, 2, 50))).negligible is none
+  expect unit(2.0).sum(whole(60)).negligible == :left
+  expect unit(0.5).sum(whole(60)).negligible == :right
+  expect unit(1.0).sum(Magnitude(1e20)).negligible == :right
+
+  huge = Magnitude.tower(2, 400.0)
+  expect Series { first: huge, ratio: Magnitude(0.5) }.sum(whole(2))
+    == Outcome { value: huge, negligible: :right }
+}
+
+test "a sum that has no answer fails" {
+  expect unit(2.0).sum(each(whole(-1), Magnitude(2.5), ten_to(-400.0))) fails :invalid_count
+  expect unit(each(-1.0, -2.0)).sum(Magnitude(1e20)) fails :sign_unknown
+  expect unit(2.0).sum(largest()) fails :too_many_layers
+}
+
+test "no terms add up to zero, and one adds up to itself" {
+  for_edge_pairs((first, ratio) => {
+    expect Series { first, ratio }.sum(zero) == Outcome { value: zero }
+    expect Series { first, ratio }.sum(one) == Outcome { value: first }
+  })
+}
