@@ -5,7 +5,7 @@
 
 pub module
 
-part layers, sums, products, powers, series, printing, parsing
+part layers, sums, products, powers, series, fitting, printing, parsing
 
 const max_float = 1.7976931348623157e308
 const min_float = 2.2250738585072014e-308  // Smaller floats are subnormal, and have fewer digits.
@@ -69,6 +69,7 @@ pub type Problem =
   | sign_unknown
   | negative_factorial
   | invalid_count
+  | negative_series
   | too_many_layers
 
 pub Problem is Shown {
@@ -83,6 +84,7 @@ pub Problem is Shown {
       :sign_unknown => "the exponent is too large to tell whether it's odd or even"
       :negative_factorial => "a negative number has no factorial"
       :invalid_count => "a count of terms has to be a whole number, and can't be negative"
+      :negative_series => "terms can't be fitted to a limit if they or the limit are negative"
       :too_many_layers => "the result has more layers than an Int can count"
     }
   }

@@ -71,3 +71,25 @@ test "values are ordered across layers and signs" {
     for j, b in rising { expect (a < b) == (i < j) and (a == b) == (i == j) }
   }
 }
+
+test "neighboring counts have neighboring ranks, even across a layer's edge" {
+  neighbors = [
+    (Magnitude.from_int(max_exact - 1), Magnitude.from_int(max_exact)),
+    (Magnitude.from_int(max_exact), Magnitude.from_int(max_exact + 2)),
+    (Magnitude(max_float), stack(1, min_top)),
+    (stack(1, max_float), stack(2, min_top)),
+    (stack(max_layers, max_float.nextafter(0.0)), stack(max_layers, max_float)),
+  ]
+
+  for (low, high) in neighbors {
+    expect count_at(rank_of(low)) == low and count_at(rank_of(low) + 1) == high
+  }
+
+  expect rank_of(stack(max_layers, max_float)) == last_rank
+}
+
+test "the search finds the count from any guess" {
+  series = Series { first: one, ratio: Magnitude(2) }
+  guess = each(i128(0), 1, 9, 10, plain_ranks, last_rank)
+  expect series.search(Magnitude(1000), guess) == Magnitude(9)
+}

@@ -1,0 +1,101 @@
+// Finding how many terms of a series fit a limit.
+//
+// The closed formula is often one term out after rounding, which would let a buyer overspend. So it
+// only gives a first guess, and a search over the real sums decides.
+
+part of magnitude
+
+// How many terms fit. It's `all` if the sum never passes the limit.
+pub type Fit = terms(Magnitude) | all
+
+// Returns how many terms can be taken before their `sum` passes `limit`. Where several counts have
+// a sum that rounds to exactly the limit, it's any one of them, near the true answer.
+pub fn Series.terms_within(self, limit: Magnitude) -> Fit fails Problem {
+  if @first < zero or @ratio < zero or limit < zero { fail :negative_series }
+  if limit < @first { return :terms(zero) }
+  if @first == zero or @ratio == zero { return :all }
+
+  // A second term doesn't fit, even if it's too small to show in the sum.
+  if limit == @first { return :terms(one) }
+  if @ratio < one and @total(count_at(last_rank)) <= limit { return :all }
+  :terms(@search(limit, rank_of(@estimate(limit))))
+}
+
+// Solves for the count, roughly, where the limit is over the first term. The result is at least 1.
+fn Series.estimate(self, limit: Magnitude) -> Magnitude fails Problem {
+  multiple = quotient(limit, @first)
+  if @ratio == one { return multiple }
+  if not @ratio.is_plain() { return max(one, sum(one, multiple.log(@ratio).value)) }
+
+  rise = product(multiple, from_finite(@ratio.key - 1.0))
+  if rise <= one.negated() { return one }  // The limit is within rounding of the endless sum.
+
+  log = if rise.is_plain() { from_finite(rise.key.log1p()) } else { rise.ln() }
+  max(one, quotient(log, @ratio.ln()))
+}
+
+// Moves away from the guess in doubling steps until it has passed the answer, and then bisects. A
+// good guess takes two sums, and the worst takes about 250.
+fn Series.search(self, limit: Magnitude, guess: i128) -> Magnitude {
+  // The count at `low` fits, and the one at `high` doesn't.
+  var low = i128(0), high = last_rank + 1, probe = guess, step = i128(1)
+  while high - low > 1 {
+    decreases high - low
+
+    if not (low < probe < high) { probe = low + (high - low) / 2 }
+    total = @total_if_within(count_at(probe), limit)
+    if total == limit { return count_at(probe) }
+    if total is none {
+      high = probe
+      probe -= step
+    } else {
+      low = probe
+      probe += step
+    }
+
+    step = min(2 * step, high - low)
+  }
+
+  count_at(low)
+}
+
+fn Series.total_if_within(self, count: Magnitude, limit: Magnitude) -> Magnitude? {
+  total = @total(count) catch problem {
+    if problem is :too_many_layers { return none }
+    panic("a positive series always has a sum")
+  }
+
+  if total <= limit { total } else { none }
+}
+
+// A count's rank is its position among all the whole numbers that a Magnitude can hold. Positive
+// floats are in the same order as their bits, and from 2^53 on they're all whole.
+const plain_ranks: i128 = max_exact + floats_between(max_exact, max_float) + 1
+const ranks_per_layer: i128 = floats_between(min_top, max_float) + 1
+const last_rank: i128 = plain_ranks + max_layers * ranks_per_layer - 1
+
+// The rank of a positive value's whole part.
+fn rank_of(count: Magnitude) -> i128 {
+  if not count.is_plain() {
+    lower_layers = (count.layers() - 1) * ranks_per_layer
+    return plain_ranks + lower_layers + floats_between(min_top, count.top())
+  }
+
+  if count.key < max_exact {
+    Int(count.key)
+  } else {
+    max_exact + floats_between(max_exact, count.key)
+  }
+}
+
+fn count_at(rank: i128) -> Magnitude {
+  if rank < max_exact { return Magnitude.from_int(Int(rank)) }
+  if rank < plain_ranks { return stack(0, float_after(max_exact, rank - max_exact)) }
+
+  stacked = rank - plain_ranks
+  stack(Int(stacked / ranks_per_layer) + 1, float_after(min_top, stacked % ranks_per_layer))
+}
+
+fn floats_between(low: F64, high: F64) -> i128 { i128(high.bits()) - i128(low.bits()) }
+
+fn float_after(start: F64, steps: i128) -> F64 { F64.from_bits(start.bits() + u64(steps)) }
