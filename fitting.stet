@@ -11,6 +11,10 @@ pub type Fit = terms(Magnitude) | all
 // Returns how many terms can be taken before their `sum` passes `limit`. Where several counts have
 // a sum that rounds to exactly the limit, it's any one of them, near the true answer.
 pub fn Series.terms_within(self, limit: Magnitude) -> Fit fails Problem {
+  claim if succeeds and result is :terms(count) {
+    limit >= zero and (count == zero or (limit >= @first and (count == one or @fits(count, limit))))
+  }
+
   if @first < zero or @ratio < zero or limit < zero { fail :negative_series }
   if limit < @first { return :terms(zero) }
   if @first == zero or @ratio == zero { return :all }
@@ -37,9 +41,12 @@ fn Series.estimate(self, limit: Magnitude) -> Magnitude fails Problem {
 // Moves away from the guess in doubling steps until it has passed the answer, and then bisects. A
 // good guess takes two sums, and the worst takes about 250.
 fn Series.search(self, limit: Magnitude, guess: i128) -> Magnitude {
+  claim result == zero or @fits(result, limit)
+
   // The count at `low` fits, and the one at `high` doesn't.
   var low = i128(0), high = last_rank + 1, probe = guess, step = i128(1)
   while high - low > 1 {
+    invariant count_at(low) == zero or @fits(count_at(low), limit)
     decreases high - low
 
     if not (low < probe < high) { probe = low + (high - low) / 2 }
@@ -59,7 +66,13 @@ fn Series.search(self, limit: Magnitude, guess: i128) -> Magnitude {
   count_at(low)
 }
 
+spec fn Series.fits(self, count: Magnitude, limit: Magnitude) -> Bool {
+  if @total(count) returns total { total <= limit }
+}
+
 fn Series.total_if_within(self, count: Magnitude, limit: Magnitude) -> Magnitude? {
+  claim if result is not none { @fits(count, limit) }
+
   total = @total(count) catch problem {
     if problem is :too_many_layers { return none }
     panic("a positive series always has a sum")

@@ -1,5 +1,5 @@
 // Laws that relate several calls. They use only what a caller can see.
-import ./magnitude { Magnitude, Parts }
+import ./magnitude { Magnitude, Parts, Series }
 
 // Whether one stack of tens is less than another. A taller stack is always the greater, because
 // each layer's range starts where the one before it ends.
@@ -76,4 +76,11 @@ pub fn products_agree_with_floats(a: F64, b: F64) -> Bool {
   claim succeeds and result
 
   Magnitude(a).mul(Magnitude(b)).value.to_float() == a * b
+}
+
+pub fn fitted_terms_stay_within_the_limit(series: Series, limit: Magnitude) -> Bool {
+  claim if succeeds { result }
+
+  :terms(count) = series.terms_within(limit) else return true
+  series.sum(count).value <= limit
 }

@@ -16,16 +16,27 @@ const lost_beside_one = 5.551115123125783e-17
 // `:left` if a growing series would have the same sum without its first term, and `:right` if any
 // other would have the same sum without its last.
 pub fn Series.sum(self, count: Magnitude) -> Outcome fails Problem {
-  if count < zero or not count.is_whole() { fail :invalid_count }
-  if @first == zero { return Outcome { value: zero } }
+  claim if succeeds {
+    if @first == zero or count == zero {
+      result.value == zero
+    } else if count == one {
+      result.value == @first
+    } else {
+      @total(count) returns total and result.value == total
+    }
+  }
 
-  multiple = unit_sum(@ratio, count)
-  value = product(@first, multiple)
-  if count <= one or @ratio == zero { return Outcome { value } }
+  if count < zero or not count.is_whole() { fail :invalid_count }
+  if @first == zero or count == zero { return Outcome { value: zero } }
+  if count == one { return Outcome { value: @first } }
+
+  value = @total(count)
+  if @ratio == zero { return Outcome { value } }
 
   if @ratio.abs() > one {
-    without_first = product(@first, sum(multiple, one.negated()))
-    return Outcome { value, negligible: if without_first == value { :left } else { none } }
+    // In a tall stack, every term and their sum can round to the same value.
+    is_first_lost = value == @first or sum(value, @first.negated()) == value
+    return Outcome { value, negligible: if is_first_lost { :left } else { none } }
   }
 
   without_last = @total(sum(count, one.negated()))

@@ -62,6 +62,8 @@ test "a term that's too small is reported, by the end that it's at" {
   huge = Magnitude.tower(2, 400.0)
   expect Series { first: huge, ratio: Magnitude(0.5) }.sum(whole(2))
     == Outcome { value: huge, negligible: :right }
+  expect Series { first: huge, ratio: whole(each(2, -2)) }.sum(whole(each(3, 4))).negligible
+    == :left
 }
 
 test "a sum that has no answer fails" {
