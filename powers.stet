@@ -43,8 +43,10 @@ pub fn Magnitude.log(self, base: Magnitude) -> Outcome fails Problem {
 
   outcome = @log10().div(base.log10())
   if @is_plain() and base.is_plain() {
+    // With a base very near 1, a whole power can round to self although the logarithm isn't whole.
     nearest = outcome.value.key.round()
-    if base.key.pow(nearest) == @key { return Outcome { value: from_finite(nearest) } }
+    is_close = nearest.is_near(outcome.value.key, 1e-14 * nearest.abs())
+    if is_close and base.key.pow(nearest) == @key { return Outcome { value: from_finite(nearest) } }
   }
 
   outcome

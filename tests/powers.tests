@@ -68,6 +68,11 @@ test "the logarithm of a whole power is whole" {
   }
 }
 
+test "a logarithm to a base near 1 keeps its fraction" {
+  log = Magnitude(1.0000000021653952).log(Magnitude(1.0000000000000002))
+  expect is_about(log.value, 0, 9752072.98944145508)
+}
+
 test "a logarithm can have any positive base but 1" {
   expect is_about(whole(10).log(whole(2)).value, 0, 3.32192809488736235)
   expect ten_to(1000.0).log(ten_to(-500.0)).value == whole(-2)
