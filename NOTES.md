@@ -12,3 +12,15 @@
 5. I never get an infinity, a NaN or a crash. An operation that has no answer fails, and says why.
 6. The terms that I'm told fit a limit never add up to more than that limit.
 7. What's printed is the value, rounded, with no more digits than are known.
+
+## Other rules
+- 0^0 is 1.
+- A negative number's power fails if the exponent is a fraction, or is 2^53 or more in size, since a rounded exponent could give the wrong sign. So does the sum of that many alternating terms, unless it has converged.
+- A fraction's factorial is gamma(x + 1). A negative number has none.
+- If both operands are negligible, as in `x + x` high in the stack, the right one is named.
+- A negligible factor's sign still counts.
+- `to_int` gives none from 2^53 on, where the last digits may have been rounded. `to_float` gives none for a value that would overflow, or would become 0.
+- A subnormal float is held as a reciprocal, to about 13 digits.
+- `terms_within` refuses a negative first term, ratio or limit. It goes by the rounded sums that `sum` gives, and reports no negligible operand of its own. A limit that equals the first term fits just one term, unless the rest are 0.
+- Values from 0.00001 up to 2^53 print without an exponent, and keep their whole part however few digits are asked for. A printed half rounds away from zero.
+- `parse` allows no whitespace around the number and no separators in it.
