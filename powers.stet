@@ -64,7 +64,7 @@ pub fn Magnitude.factorial(self) -> Outcome fails Problem {
 fn positive_factorial(n: Magnitude) -> Magnitude fails Problem {
   if n.is_tiny() { return one }
   if n.is_plain() {
-    gamma = (n.key + 1.0).gamma()
+    gamma = float_factorial(n.key)
     if gamma.is_finite() { return from_finite(gamma) }
 
     ln_gamma = (n.key + 1.0).ln_gamma()
@@ -74,6 +74,12 @@ fn positive_factorial(n: Magnitude) -> Magnitude fails Problem {
   // n is over 10^305, so (n / e)^n is the only part of Stirling's formula that reaches the top
   // float.
   product(n, sum(n.exponent(), from_finite(-log10_e))).exp10().value
+}
+
+// Adding 1 can round off the last bit of a number that's just under a power of two, and gamma is
+// steep enough to turn that bit into hundreds.
+fn float_factorial(n: F64) -> F64 {
+  if n > 1.0 and (n + 1.0) - 1.0 != n { n * n.gamma() } else { (n + 1.0).gamma() }
 }
 
 fn Magnitude.is_odd(self) -> Bool fails Problem {

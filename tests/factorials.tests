@@ -29,6 +29,19 @@ test "a fraction's factorial comes from the gamma function" {
   expect is_about(Magnitude(0.5).factorial().value, 0, 0.886226925452758014)
 }
 
+test "a fraction just under a power of two keeps its digits" {
+  expect is_about(Magnitude(127.99715292326967).factorial().value, 0, 3.80325894261187982e215)
+}
+
+test "a fraction's factorial is that fraction times the one before" {
+  // Sevenths use all of a float's bits, and taking 1 away from them is exact.
+  for sevenths in 7..2100 {
+    n = Magnitude(F64(sevenths) / 7.0)
+    expected = n.mul(n.sub(one).value.factorial().value).value.parts()
+    expect is_about(n.factorial().value, expected.layers, expected.top)
+  }
+}
+
 test "a number that's too small to move the factorial from 1 is reported" {
   expect ten_to(each(-20.0, -400.0)).factorial() == Outcome { value: one, negligible: :left }
 }

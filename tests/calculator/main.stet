@@ -1,0 +1,30 @@
+// Answers test/accuracy.py. Each line of input is an operation and its operands, separated by tabs.
+import io
+import magnitude { Magnitude, Series }
+
+fn calculate(operation: Str, operands: [Magnitude]) -> Magnitude {
+  match (operation, operands) {
+    ("add", [a, b]) => a.add(b).value
+    ("sub", [a, b]) => a.sub(b).value
+    ("mul", [a, b]) => a.mul(b).value
+    ("div", [a, b]) => a.div(b).value
+    ("pow", [a, b]) => a.pow(b).value
+    ("log", [a, b]) => a.log(b).value
+    ("exp", [a]) => a.exp().value
+    ("exp10", [a]) => a.exp10().value
+    ("ln", [a]) => a.ln()
+    ("log10", [a]) => a.log10()
+    ("factorial", [a]) => a.factorial().value
+    ("sum", [first, ratio, count]) => Series { first, ratio }.sum(count).value
+    else => panic("the script only asks for those")
+  }
+}
+
+fn main() {
+  input = io.read_stdin().into_text() else panic("the script writes ASCII")
+  for line in input.lines() {
+    words = line.split('\t').list()
+    operands = words[1..].map(word => Magnitude.parse(word))
+    Console.print(calculate(words[0], operands).exact_text())
+  }
+}
