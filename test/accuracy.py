@@ -291,6 +291,52 @@ def wrong_answers(calculator, name, rng, count):
             yield f"{' '.join(line)} gave {text}, which is over {units:.0f} units off"
 
 
+def any_decimal(rng):
+    digits = str(rng.randint(1, 10 ** rng.randint(1, 30)))
+    point = rng.randint(0, len(digits))
+    size = rng.choice([rng.randint(0, 400), rng.randint(280, 330), int(1e17 ** rng.random())])
+    return f"{rng.choice('+-')}{digits[:point]}.{digits[point:]}e{rng.choice('+-')}{size}"
+
+
+def wrong_readings(calculator, rng, count):
+    texts = [any_decimal(rng) for _ in range(count)]
+    answers = ask(calculator, [["parse", text] for text in texts])
+    for text, answer in zip(texts, answers, strict=True):
+        if not is_within(Stack.read(answer), lambda: Exact.of(Decimal(text)), [], 2):
+            yield f"{text} was read as {answer}"
+
+
+def is_rounding(text, value, digits):
+    """Whether the text is the value, rounded to the digits that were asked for and are known."""
+    *tens, numeral = text.lstrip("-").split("^")
+    printed, size = abs(Decimal(numeral)), Decimal(value.top)
+    if len(tens) == abs(value.height):
+        kept = max(digits, size.adjusted() + 1) if 1 <= size < 2**53 else digits
+        slack = size * UNIT / 2
+    elif len(tens) == abs(value.height) - 1:
+        kept = min(digits, 15 - len(str(int(value.top))))
+        size = ten_to(-size if value.height == -1 else size)
+        slack = size * UNIT * 2
+    else:
+        return False
+
+    last_place = Decimal(10) ** (size.adjusted() + 1 - kept)
+    return (
+        text.startswith("-") == (value.sign < 0)
+        and ("^-" in text) == (value.height < 0 and len(tens) > 0)
+        and len(printed.normalize().as_tuple().digits) <= kept
+        and abs(printed - size) <= last_place / 2 + slack
+    )
+
+
+def wrong_printings(calculator, rng, count):
+    cases = [(signed(rng, positive(rng)), rng.randint(1, 17)) for _ in range(count)]
+    texts = ask(calculator, [["format", value.text(), str(digits)] for value, digits in cases])
+    for (value, digits), text in zip(cases, texts, strict=True):
+        if not is_rounding(text, value, digits):
+            yield f"{value.text()} was printed to {digits} digits as {text}"
+
+
 def main(seed=1, count=3000):
     with tempfile.TemporaryDirectory() as folder:
         calculator = f"{folder}/calculator"
@@ -299,6 +345,8 @@ def main(seed=1, count=3000):
         wrong = []
         for name in OPERATIONS:
             wrong += wrong_answers(calculator, name, random.Random(f"{seed} {name}"), count)
+        wrong += wrong_readings(calculator, random.Random(f"{seed} parse"), count)
+        wrong += wrong_printings(calculator, random.Random(f"{seed} format"), count)
 
     print(*wrong[:20], f"{len(wrong)} answers were wrong.", sep="\n")
     return 1 if wrong else 0

@@ -1,9 +1,10 @@
 // Answers test/accuracy.py. Each line of input is an operation and its operands, separated by tabs.
 import io
-import magnitude { Magnitude, Series }
+import magnitude { Digits, Magnitude, Series }
 
 fn calculate(operation: Str, operands: [Magnitude]) -> Magnitude {
   match (operation, operands) {
+    ("parse", [a]) => a
     ("add", [a, b]) => a.add(b).value
     ("sub", [a, b]) => a.sub(b).value
     ("mul", [a, b]) => a.mul(b).value
@@ -20,11 +21,18 @@ fn calculate(operation: Str, operands: [Magnitude]) -> Magnitude {
   }
 }
 
+fn answer(operation: Str, operands: [Magnitude]) -> Text {
+  if operation != "format" { return calculate(operation, operands).exact_text() }
+
+  digits = Digits(operands[1].to_int() else panic("a count of digits is whole"))
+  operands[0].format(digits)
+}
+
 fn main() {
   input = io.read_stdin().into_text() else panic("the script writes ASCII")
   for line in input.lines() {
     words = line.split('\t').list()
     operands = words[1..].map(word => Magnitude.parse(word))
-    Console.print(calculate(words[0], operands).exact_text())
+    Console.print(answer(words[0], operands))
   }
 }
