@@ -10,6 +10,10 @@ pub fn Magnitude.tower(layers: Layers, top: F64) -> Magnitude fails Problem {
 // Returns 10^self.
 pub fn Magnitude.exp10(self) -> Outcome fails Problem {
   claim fails == (@height() == max_layers)
+  claim if succeeds { result.value > zero }
+  claim if succeeds {
+    result.negligible == lost_operand(false, is_right_lost: self != zero and result.value == one)
+  }
 
   if @height() == max_layers { fail :too_many_layers }
   exponential_outcome(self, ten_to(self))

@@ -59,6 +59,10 @@ pub type Operand = left | right
 // have changed the result's size, but was too small to. If both were, it's the right one.
 pub data Outcome { value: Magnitude, negligible: Operand? = none }
 
+spec fn lost_operand(is_left_lost: Bool, is_right_lost: Bool) -> Operand? {
+  if is_right_lost { :right } else if is_left_lost { :left } else { none }
+}
+
 // Why an operation has no answer.
 pub type Problem =
   | not_finite

@@ -21,6 +21,10 @@ pub fn Magnitude.pow(self, exponent: Magnitude) -> Outcome fails Problem {
 
 // Returns e^self.
 pub fn Magnitude.exp(self) -> Outcome fails Problem {
+  claim if succeeds {
+    result.negligible == lost_operand(false, is_right_lost: self != zero and result.value == one)
+  }
+
   if @is_plain() and is_normal(@key.exp()) {
     return exponential_outcome(self, from_finite(@key.exp()))
   }
@@ -54,6 +58,12 @@ pub fn Magnitude.log(self, base: Magnitude) -> Outcome fails Problem {
 
 // Returns self!, which for a fraction is gamma(self + 1).
 pub fn Magnitude.factorial(self) -> Outcome fails Problem {
+  claim if self < zero { fails :negative_factorial }
+  claim if succeeds {
+    is_lost = self != zero and self != one and result.value == one
+    result.negligible == lost_operand(is_lost, false)
+  }
+
   if @sign < 0 { fail :negative_factorial }
   if self == zero or self == one { return Outcome { value: one } }
 

@@ -25,6 +25,13 @@ pub fn Magnitude.mul(self, other: Magnitude) -> Outcome {
 // quotient.
 pub fn Magnitude.div(self, divisor: Magnitude) -> Outcome fails Problem {
   claim fails == (divisor == zero)
+  claim if succeeds { result.value.sign == @sign * divisor.sign }
+  claim if succeeds {
+    size = result.value.abs()
+    is_right_lost = self != zero and divisor.abs() != one and size == @abs()
+    is_left_lost = self != zero and @abs() != one and size == quotient(one, divisor).abs()
+    result.negligible == lost_operand(is_left_lost, is_right_lost)
+  }
 
   if divisor == zero { fail :division_by_zero }
   if self == zero { return Outcome { value: zero } }
@@ -36,7 +43,12 @@ pub fn Magnitude.div(self, divisor: Magnitude) -> Outcome fails Problem {
 }
 
 // Returns 1 / self.
-pub fn Magnitude.reciprocal(self) -> Magnitude fails Problem { one.div(self).value }
+pub fn Magnitude.reciprocal(self) -> Magnitude fails Problem {
+  claim fails == (self == zero)
+  claim if succeeds { result == quotient(one, self) }
+
+  one.div(self).value
+}
 
 // Whether `after` has the size that `before` had, although `factor` should have changed it.
 fn keeps_size(after: Magnitude, before: Magnitude, factor: Magnitude) -> Bool {

@@ -68,6 +68,12 @@ pub fn sums_agree_with_floats(a: F64, b: F64) -> Bool {
   total.to_float() == a + b
 }
 
+pub fn subtracting_adds_the_negation(a: Magnitude, b: Magnitude) -> Bool {
+  claim result
+
+  a.sub(b) == a.add(b.negated())
+}
+
 // A float product of zero is left out unless a factor is zero, since it has underflowed.
 pub fn products_agree_with_floats(a: F64, b: F64) -> Bool {
   require is_normal_or_zero(a), is_normal_or_zero(b), is_normal_or_zero(a * b)
@@ -76,6 +82,15 @@ pub fn products_agree_with_floats(a: F64, b: F64) -> Bool {
   claim succeeds and result
 
   Magnitude(a).mul(Magnitude(b)).value.to_float() == a * b
+}
+
+pub fn quotients_agree_with_floats(a: F64, b: F64) -> Bool {
+  require is_normal_or_zero(a), is_normal_or_zero(b), b != 0.0, is_normal_or_zero(a / b)
+  require a / b != 0.0 or a == 0.0
+
+  claim succeeds and result
+
+  Magnitude(a).div(Magnitude(b)).value.to_float() == a / b
 }
 
 pub fn fitted_terms_stay_within_the_limit(series: Series, limit: Magnitude) -> Bool {

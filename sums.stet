@@ -15,7 +15,14 @@ pub fn Magnitude.add(self, other: Magnitude) -> Outcome {
 }
 
 // Returns self - other.
-pub fn Magnitude.sub(self, other: Magnitude) -> Outcome { @add(other.negated()) }
+pub fn Magnitude.sub(self, other: Magnitude) -> Outcome {
+  spec is_right_lost = other != zero and result.value == self
+  spec is_left_lost = self != zero and result.value == other.negated()
+
+  claim result.negligible == lost_operand(is_left_lost, is_right_lost)
+
+  @add(other.negated())
+}
 
 fn sum(a: Magnitude, b: Magnitude) -> Magnitude {
   claim if a.is_plain() and b.is_plain() and (a.key + b.key == 0.0 or is_normal(a.key + b.key)) {
