@@ -169,7 +169,9 @@ fn stack(height: Level, top: F64) -> Magnitude {
 }
 
 // Whether a float has all of its digits, so that it isn't zero, subnormal, infinite or NaN.
-fn is_normal(number: F64) -> Bool { min_float <= number.abs() <= max_float }
+fn is_normal(number: F64) -> Bool { is_plain_top(number.abs()) }
+
+fn is_plain_top(top: F64) -> Bool { min_float <= top <= max_float }
 
 fn from_finite(number: F64) -> Magnitude {
   claim if number == 0.0 or is_normal(number) { result.is_plain() and result.key == number }

@@ -2,12 +2,32 @@
 
 part of magnitude
 
+const ten: Magnitude = Magnitude { sign: 1, level: 0, key: 10.0 }
+const tenth: Magnitude = Magnitude { sign: 1, level: 0, key: 0.1 }
+
 // Returns self^exponent, where 0^0 is 1. If self is negative, the exponent has to be whole and
 // under 2^53 in size, since the result's sign depends on its last digit.
 //
 // The exponent is negligible if the result has the size that an exponent of 0, 1 or -1 would give.
-// The base is negligible if the result has the size that a base of 10 or 0.1 would give.
+// The base is negligible if the result is beyond floats, and has the size that a base of 10 or 0.1
+// would give.
 pub fn Magnitude.pow(self, exponent: Magnitude) -> Outcome fails Problem {
+  claim if succeeds and (self == zero or @abs() == one or exponent == zero) {
+    result.negligible is none
+  } else if succeeds {
+    (base, size) = (@abs(), result.value.abs())
+    first_power = if exponent > zero { base } else { quotient(one, base) }
+    is_right_lost = size == one or (exponent.abs() != one and size == first_power)
+    is_power_of_ten = not size.is_plain() and size.exponent().abs() == exponent.abs()
+    is_left_lost = is_power_of_ten and base != ten and base != tenth
+    result.negligible == lost_operand(is_left_lost, is_right_lost)
+  }
+
+  claim if succeeds and self > zero { result.value > zero }
+  claim if succeeds and self < zero {
+    exponent.to_int() is some(n) and result.value.sign == if n % 2 == 0 { 1 } else { -1 }
+  }
+
   if exponent == zero { return Outcome { value: one } }
   if self == zero {
     if exponent < zero { fail :division_by_zero }
@@ -15,8 +35,9 @@ pub fn Magnitude.pow(self, exponent: Magnitude) -> Outcome fails Problem {
   }
 
   sign = if @sign < 0 and exponent.is_odd() { -1 } else { 1 }
-  outcome = positive_power(@abs(), exponent)
-  Outcome { ..outcome, value: outcome.value.times_sign(sign) }
+  size = positive_power(@abs(), exponent)
+  prove identical(size.times_sign(sign).abs(), size)
+  Outcome { value: size.times_sign(sign), negligible: lost_in_power(@abs(), exponent, size) }
 }
 
 // Returns e^self.
@@ -42,18 +63,42 @@ pub fn Magnitude.ln(self) -> Magnitude fails Problem {
 
 // Returns the logarithm to `base`. If self is a whole power of the base, and both are floats, the
 // result is exactly that whole number.
+//
+// An operand is negligible if the result has the size that 10 or 0.1 in its place would give.
 pub fn Magnitude.log(self, base: Magnitude) -> Outcome fails Problem {
-  if base == one { fail :logarithm_undefined }
-
-  outcome = @log10().div(base.log10())
-  if @is_plain() and base.is_plain() {
-    // With a base very near 1, a whole power can round to self although the logarithm isn't whole.
-    nearest = outcome.value.key.round()
-    is_close = nearest.is_near(outcome.value.key, 1e-14 * nearest.abs())
-    if is_close and base.key.pow(nearest) == @key { return Outcome { value: from_finite(nearest) } }
+  claim if self <= zero or base <= zero { fails :logarithm_undefined }
+  claim if succeeds and result.value == zero {
+    result.negligible is none
+  } else if succeeds {
+    size = result.value.abs()
+    is_right_lost = base != ten and base != tenth and size == @log10().abs()
+    is_left_lost = self != ten and self != tenth and size == quotient(one, base.log10()).abs()
+    result.negligible == lost_operand(is_left_lost, is_right_lost)
   }
 
-  outcome
+  (log, base_log) = (@log10(), base.log10())
+  if base_log == zero { fail :logarithm_undefined }
+  if log == zero { return Outcome { value: zero } }
+
+  value = @whole_if_exact(base, quotient(log, base_log))
+  if value.abs() == log.abs() and not is_decimal_base(base) {
+    return Outcome { value, negligible: :right }
+  }
+
+  is_lost = value.abs() == quotient(one, base_log).abs() and not is_decimal_base(self)
+  Outcome { value, negligible: if is_lost { :left } else { none } }
+}
+
+// Corrects a rounded logarithm, if self is a whole power of the base.
+fn Magnitude.whole_if_exact(self, base: Magnitude, log: Magnitude) -> Magnitude {
+  claim (result == zero) == (log == zero)
+
+  if not (@is_plain() and base.is_plain()) { return log }
+
+  // With a base very near 1, a whole power can round to self although the logarithm isn't whole.
+  nearest = log.key.round()
+  is_close = is_normal(nearest) and nearest.is_near(log.key, 1e-14 * nearest.abs())
+  if is_close and base.key.pow(nearest) == @key { from_finite(nearest) } else { log }
 }
 
 // Returns self!, which for a fraction is gamma(self + 1).
@@ -99,34 +144,33 @@ fn Magnitude.is_odd(self) -> Bool fails Problem {
   number % 2 != 0
 }
 
-fn positive_power(base: Magnitude, exponent: Magnitude) -> Outcome fails Problem {
+fn positive_power(base: Magnitude, exponent: Magnitude) -> Magnitude fails Problem {
   require base > zero, exponent != zero
 
-  if base == one { return Outcome { value: one } }
+  claim if succeeds { result > zero }
+
+  if base == one { return one }
 
   are_plain = base.is_plain() and exponent.is_plain()
   if are_plain {
     power = base.key.pow(exponent.key)
-    if is_normal(power) {
-      return power_outcome(base, exponent, from_finite(power), false)
-    }
+    if is_plain_top(power) { return stack(0, power) }
   }
 
-  log = base.exponent().mul(exponent)
-  value = if are_plain { ten_to_outside_floats(log.value) } else { log.value.exp10().value }
-  power_outcome(base, exponent, value, is_base_lost: log.negligible == :left)
+  log = product(base.exponent(), exponent)
+  if are_plain { ten_to_outside_floats(log) } else { log.exp10().value }
 }
 
-fn power_outcome(
-  base: Magnitude,
-  exponent: Magnitude,
-  value: Magnitude,
-  is_base_lost: Bool,
-) -> Outcome {
+fn lost_in_power(base: Magnitude, exponent: Magnitude, power: Magnitude) -> Operand? {
+  require base > zero, power > zero
+
+  if base == one { return none }
+
   first_power = if exponent > zero { base } else { quotient(one, base) }
-  if value == one or keeps_size(value, first_power, exponent) {
-    return Outcome { value, negligible: :right }
-  }
-
-  Outcome { value, negligible: if is_base_lost { :left } else { none } }
+  if power == one or keeps_size(power, first_power, exponent) { return :right }
+  if power.is_plain() or is_decimal_base(base) { return none }
+  if power.exponent().abs() == exponent.abs() { :left } else { none }
 }
+
+// Testing for a logarithm of 1 or -1 wouldn't do, since those of the next floats round to it too.
+fn is_decimal_base(base: Magnitude) -> Bool { base == ten or base == tenth }

@@ -64,6 +64,8 @@ fn product(a: Magnitude, b: Magnitude) -> Magnitude {
 fn quotient(a: Magnitude, b: Magnitude) -> Magnitude {
   require a != zero, b != zero
 
+  claim result.sign == a.sign * b.sign
+
   are_plain = a.is_plain() and b.is_plain()
   if are_plain and is_normal(a.key / b.key) { return from_finite(a.key / b.key) }
 

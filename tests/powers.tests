@@ -41,11 +41,19 @@ test "a base or an exponent that's too small is named" {
   expect tall.log(whole(2)) == Outcome { value: tall.log10(), negligible: :right }
 }
 
+test "a base is lost even if it's the next float to 10 or 0.1" {
+  tall = Magnitude.tower(3, 400.0)
+  base = Magnitude(F64(each(10.0, 0.1)).nextafter(each(0.0, 20.0)))
+  expect base.pow(tall).negligible == :left
+  expect tall.log(base).negligible == :right
+  expect base.log(tall).negligible == :left
+}
+
 test "an operand that's meant to change nothing isn't called negligible" {
   tall = Magnitude.tower(3, 400.0)
   expect tall.pow(each(zero, one, whole(-1))).negligible is none
-  expect each(zero, one, whole(10)).pow(tall).negligible is none
-  expect tall.log(whole(10)).negligible is none
+  expect each(zero, one, whole(10), Magnitude(0.1)).pow(tall).negligible is none
+  expect tall.log(each(whole(10), Magnitude(0.1))).negligible is none
   expect zero.exp() == Outcome { value: one }
 }
 
