@@ -4,11 +4,14 @@ part of magnitude
 
 // Returns 10^10^…^top, with `layers` tens. It takes the same time for any number of them.
 pub fn Magnitude.tower(layers: Layers, top: F64) -> Magnitude fails Problem {
+  claim never panics except [assumption_failed]
+
   Magnitude(top).raised(layers)
 }
 
 // Returns 10^self.
 pub fn Magnitude.exp10(self) -> Outcome fails Problem {
+  claim never panics
   claim fails == (@height() == max_layers)
   claim if succeeds { result.value > zero }
   claim if succeeds {
@@ -21,6 +24,7 @@ pub fn Magnitude.exp10(self) -> Outcome fails Problem {
 
 // Returns the logarithm to base 10.
 pub fn Magnitude.log10(self) -> Magnitude fails Problem {
+  claim never panics except [assumption_failed]
   claim fails == (self <= zero)
 
   if @sign <= 0 { fail :logarithm_undefined }
@@ -49,28 +53,32 @@ fn Magnitude.raised(self, times: Layers) -> Magnitude fails Problem {
 fn ten_to(exponent: Magnitude) -> Magnitude {
   require exponent.height() < max_layers
 
-  if exponent.is_tiny() { return one }
-  if not exponent.is_plain() { return ten_to_outside_floats(exponent) }
+  claim result > zero and result.height() <= max(exponent.height(), 0) + 1
 
-  power = float_exp10(exponent.key)
-  if is_normal(power) { stack(0, power) } else { outside_floats(exponent.key) }
+  if exponent.is_tiny() { return one }
+  if exponent.is_plain() {
+    power = float_exp10(exponent.key)
+    return if is_plain_top(power) { stack(0, power) } else { outside_floats(exponent.key) }
+  }
+
+  layers = exponent.layers() + 1
+  stack(if exponent.sign < 0 { -layers } else { layers }, exponent.top())
 }
 
 // Like `outside_floats`, for an exponent that may itself be too large for a float.
 fn ten_to_outside_floats(exponent: Magnitude) -> Magnitude {
-  require 0 <= exponent.height() < max_layers
+  require exponent.height() < max_layers
 
-  if exponent.is_plain() { return outside_floats(exponent.key) }
-
-  layers = exponent.layers() + 1
-  stack(if exponent.sign < 0 { -layers } else { layers }, exponent.top())
+  if exponent.is_plain() { outside_floats(exponent.key) } else { ten_to(exponent) }
 }
 
 // The logarithm to base 10 of the value's size.
 fn Magnitude.exponent(self) -> Magnitude {
   require @sign != 0
 
-  if @is_plain() { return from_finite(@top().log10()) }
+  claim result.height() < max(@layers(), 1)
+
+  if @is_plain() { return from_finite(float_log10(@top())) }
 
   size = stack(@layers() - 1, @top())
   if @is_tiny() { size.negated() } else { size }

@@ -5,7 +5,7 @@
 
 pub module
 
-part layers, sums, products, powers, series, fitting, printing, parsing
+part assumed, layers, sums, products, powers, series, fitting, printing, parsing
 
 const max_float = 1.7976931348623157e308
 const min_float = 2.2250738585072014e-308  // Smaller floats are subnormal, and have fewer digits.
@@ -41,10 +41,13 @@ fn is_normal_form(sign: Sign, level: Level, key: F64) -> Bool {
   if sign == 0 { return level == 0 and key == 0.0 }
 
   (height, signed_top) = if sign > 0 { (level, key) } else { (-level, -key) }
-  if height > 0 { return min_top <= signed_top <= max_float }
-  if height == 0 { return min_float <= signed_top <= max_float }
-  if height == -1 { return min_reciprocal_top <= -signed_top <= max_float }
-  min_top <= -signed_top <= max_float
+  is_top_at(height, if height < 0 { -signed_top } else { signed_top })
+}
+
+fn is_top_at(height: Level, top: F64) -> Bool {
+  if height == 0 { return is_plain_top(top) }
+  if height == -1 { return min_reciprocal_top <= top <= max_float }
+  min_top <= top <= max_float
 }
 
 // What a Magnitude is made of. Start with `top`, raise ten to it `layers` times, take the
@@ -99,6 +102,7 @@ pub const one: Magnitude = Magnitude { sign: 1, level: 0, key: 1.0 }
 
 // Converts a float, as in `Magnitude(2.5)`. It's exact, unless the float is subnormal.
 pub fn Magnitude.new(number: F64) -> Magnitude fails Problem {
+  claim never panics except [assumption_failed]
   claim fails == not number.is_finite()
   claim if is_normal(number) {
     succeeds and result.is_plain() and identical(result.key, number)
@@ -109,7 +113,12 @@ pub fn Magnitude.new(number: F64) -> Magnitude fails Problem {
 }
 
 // Converts an Int. Beyond 2^53, it's rounded to the nearest float.
-pub fn Magnitude.from_int(number: Int) -> Magnitude { from_finite(F64(number)) }
+pub fn Magnitude.from_int(number: Int) -> Magnitude {
+  claim never panics except [assumption_failed]
+
+  prove F64(number).abs() <= 1e20 by { cases number == Int.min_value() }
+  from_finite(F64(number))
+}
 
 pub fn Magnitude.parts(self) -> Parts {
   Parts { sign: @sign, is_reciprocal: @is_tiny(), layers: @layers(), top: @top() }
@@ -165,6 +174,8 @@ fn Magnitude.times_sign(self, sign: Int) -> Magnitude {
 
 // Builds a positive value from a top that's already in its layer's range.
 fn stack(height: Level, top: F64) -> Magnitude {
+  require is_top_at(height, top)
+
   Magnitude { sign: 1, level: height, key: if height < 0 { -top } else { top } }
 }
 
@@ -174,18 +185,23 @@ fn is_normal(number: F64) -> Bool { is_plain_top(number.abs()) }
 fn is_plain_top(top: F64) -> Bool { min_float <= top <= max_float }
 
 fn from_finite(number: F64) -> Magnitude {
+  require number.is_finite()
+
   claim if number == 0.0 or is_normal(number) { result.is_plain() and result.key == number }
+  claim result.height() <= 0
 
   if number == 0.0 { return zero }
 
   size = number.abs()
-  positive = if size >= min_float { stack(0, size) } else { outside_floats(size.log10()) }
+  positive = if size >= min_float { stack(0, size) } else { outside_floats(float_log10(size)) }
   if number < 0.0 { positive.negated() } else { positive }
 }
 
 // Returns 10^exponent, for a value that's known to be outside the range of normal floats. A rounded
 // exponent can fall just short of the layer's start, and then that start is the nearest top.
 fn outside_floats(exponent: F64) -> Magnitude {
+  require exponent.is_finite()
+
   if exponent > 0.0 {
     stack(1, max(exponent, min_top))
   } else {

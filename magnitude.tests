@@ -93,3 +93,30 @@ test "the search finds the count from any guess" {
   guess = each(i128(0), 1, 9, 10, plain_ranks, last_rank)
   expect series.search(Magnitude(1000), guess) == Magnitude(9)
 }
+
+test "a float's logarithm is what the proofs assume" (number: F64) {
+  if 0.0 < number.abs() <= max_float {
+    expect has_sign_of_log(float_log10(number.abs()), number.abs())
+  }
+}
+
+test "so are the logarithms at the ends of the floats, and next to 1" {
+  size = each(5e-324, min_float, F64(1).nextafter(0.0), 1.0, F64(1).nextafter(2.0), max_float)
+  expect has_sign_of_log(float_log10(size), size)
+}
+
+test "values on either side of a layer's edge never cancel" {
+  var (below, above) = (max_float, min_top)
+  for _ in 0..1000 {
+    expect sum(stack(1, above), stack(0, max_float).negated()) > zero
+    expect sum(stack(1, min_top), stack(0, below).negated()) > zero
+    (below, above) = (below.nextafter(0.0), above.nextafter(max_float))
+  }
+
+  (below, above) = (min_reciprocal_top, min_float)
+  for _ in 0..1000 {
+    expect sum(stack(0, above), stack(-1, min_reciprocal_top).negated()) > zero
+    expect sum(stack(0, min_float), stack(-1, below).negated()) > zero
+    (below, above) = (below.nextafter(max_float), above.nextafter(1.0))
+  }
+}

@@ -8,6 +8,7 @@ pub fn Magnitude.mul(self, other: Magnitude) -> Outcome {
   spec is_right_lost = other.abs() != one and result.value.abs() == @abs()
   spec is_left_lost = @abs() != one and result.value.abs() == other.abs()
 
+  claim never panics except [assumption_failed]
   claim result.value.sign == @sign * other.sign
   claim (result.negligible == :right) == (result.value != zero and is_right_lost)
   claim (result.negligible == :left)
@@ -24,6 +25,7 @@ pub fn Magnitude.mul(self, other: Magnitude) -> Outcome {
 // Returns self / divisor. While both and their quotient are normal floats, it's the floats' own
 // quotient.
 pub fn Magnitude.div(self, divisor: Magnitude) -> Outcome fails Problem {
+  claim never panics except [assumption_failed]
   claim fails == (divisor == zero)
   claim if succeeds { result.value.sign == @sign * divisor.sign }
   claim if succeeds {
@@ -44,6 +46,7 @@ pub fn Magnitude.div(self, divisor: Magnitude) -> Outcome fails Problem {
 
 // Returns 1 / self.
 pub fn Magnitude.reciprocal(self) -> Magnitude fails Problem {
+  claim never panics except [assumption_failed]
   claim fails == (self == zero)
   claim if succeeds { result == quotient(one, self) }
 

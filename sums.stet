@@ -4,6 +4,7 @@ part of magnitude
 
 // Returns self + other. While both and their sum are normal floats, it's the floats' own sum.
 pub fn Magnitude.add(self, other: Magnitude) -> Outcome {
+  claim never panics except [assumption_failed]
   claim (result.negligible == :right) == (other != zero and result.value == self)
   claim if result.negligible == :left { self != zero and result.value == other }
   claim if self != zero and result.value == other { result.negligible is not none }
@@ -19,6 +20,7 @@ pub fn Magnitude.sub(self, other: Magnitude) -> Outcome {
   spec is_right_lost = other != zero and result.value == self
   spec is_left_lost = self != zero and result.value == other.negated()
 
+  claim never panics except [assumption_failed]
   claim result.negligible == lost_operand(is_left_lost, is_right_lost)
 
   @add(other.negated())
@@ -29,33 +31,46 @@ fn sum(a: Magnitude, b: Magnitude) -> Magnitude {
     result.is_plain() and result.key == a.key + b.key
   }
 
-  if a.is_plain() and b.is_plain() { return float_sum(a.key, b.key) }
+  claim (result == zero) == (a == b.negated())
+  claim result.height() <= max(1, max(a.height(), b.height()))
+
+  if a.is_plain() and b.is_plain() and (a.key + b.key).is_finite() {
+    return from_finite(a.key + b.key)
+  }
+
   if a == b.negated() { return zero }
 
   (large, small) = if a.abs() >= b.abs() { (a, b) } else { (b, a) }
 
   // With two layers, even neighboring values differ by a factor of more than 10^10^290.
   if small == zero or large.layers() >= 2 or small.layers() >= 2 { return large }
-
-  log_ratio = exponent_gap(large, small) * ln_10
-  large.scaled(if large.sign == small.sign { 1.0 + log_ratio.exp() } else { -log_ratio.expm1() })
+  large.scaled(checked_factor(sum_factor(large, small)))
 }
 
-fn float_sum(a: F64, b: F64) -> Magnitude {
-  total = a + b
-  if total.is_finite() { from_finite(total) } else { float_product(a / 2.0 + b / 2.0, 2.0) }
+// Returns 1 + small / large, for values of at most one layer.
+fn sum_factor(large: Magnitude, small: Magnitude) -> F64 {
+  require large != zero, small != zero
+
+  if large.is_plain() and small.is_plain() { return 1.0 + small.key / large.key }
+
+  log_ratio = exponent_gap(large, small) * ln_10
+  if large.sign == small.sign { 1.0 + log_ratio.exp() } else { -log_ratio.expm1() }
 }
 
 // Multiplies two finite floats, neither of which is zero.
 fn float_product(a: F64, b: F64) -> Magnitude {
+  require a.is_finite(), b.is_finite(), a != 0.0, b != 0.0
+
   if is_normal(a * b) { return from_finite(a * b) }
 
-  size = outside_floats(a.abs().log10() + b.abs().log10())
+  size = outside_floats(float_log10(a.abs()) + float_log10(b.abs()))
   if (a < 0.0) == (b < 0.0) { size } else { size.negated() }
 }
 
 // Returns log10 |small / large|, for values of at most one layer that aren't both plain.
 fn exponent_gap(large: Magnitude, small: Magnitude) -> F64 {
+  require large != zero, small != zero
+
   // A plain operand is brought near 1 first. Its own logarithm could round to the other's top, and
   // then two different numbers would cancel.
   if small.is_plain() { return (small.top() / 1e308).log10() - (large.top() - 308.0) }
@@ -63,8 +78,14 @@ fn exponent_gap(large: Magnitude, small: Magnitude) -> F64 {
   small.exponent().key - large.exponent().key
 }
 
-// Multiplies a value of at most one layer by a factor that's over 0 and at most 2.
 fn Magnitude.scaled(self, factor: F64) -> Magnitude {
+  require self != zero, @layers() <= 1, 0.0 < factor <= 2.0
+
+  claim result.sign == @sign and result.height() <= 1
+
   if @is_plain() { return float_product(@key, factor) }
-  ten_to(from_finite(@exponent().key + factor.log10())).times_sign(@sign)
+
+  // From here on, neighboring tops are further apart than any float's logarithm could move them.
+  if @top() >= 1e19 { return self }
+  ten_to(from_finite(@exponent().key + float_log10(factor))).times_sign(@sign)
 }

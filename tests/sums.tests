@@ -21,6 +21,12 @@ test "a sum carries on past both ends of the floats" {
   expect is_about(ten_to(-1000.0).add(ten_to(-1000.0)).value, -1, 999.698970004336019)
 }
 
+test "a sum that only just overflows a float keeps its nearest value" {
+  largest_float = Magnitude(F64.max_value())
+  expect largest_float.add(Magnitude(1e292)) == Outcome { value: largest_float, negligible: :right }
+  expect largest_float.add(Magnitude(1e296)).value.parts().layers == 1
+}
+
 test "a sum can mix a float with a value beyond floats" {
   expect is_about(ten_to(309.0).add(Magnitude(1e308)).value, 1, 309.041392685158225)
   expect is_about(Magnitude(1e-307).add(ten_to(-309.0)).value, 0, 1.01e-307)
