@@ -17,6 +17,14 @@ fn float_log10(size: F64) -> FloatLog {
   checked_log(size.log10(), size)
 }
 
+fn float_ln(size: F64) -> FloatLog {
+  require 0.0 < size <= max_float
+
+  claim has_sign_of_log(result, size)
+
+  checked_log(size.ln(), size)
+}
+
 fn checked_log(log: F64, size: F64) -> FloatLog {
   claim has_sign_of_log(result, size)
 
@@ -26,6 +34,14 @@ fn checked_log(log: F64, size: F64) -> FloatLog {
 
 fn has_sign_of_log(log: F64, size: F64) -> Bool {
   (log < 0.0) == (size < 1.0) and (log > 0.0) == (size > 1.0)
+}
+
+// Returns e^exponent - 1, for a power that's known to be between 0.5 and 2.
+fn float_expm1(exponent: F64) -> F64 {
+  claim result.is_finite()
+
+  rise = exponent.expm1()
+  if rise.is_finite() { rise } else { assumption_failed("expm1 roughly agrees with pow") }
 }
 
 // What a value is multiplied by when one that's no larger is added to it.

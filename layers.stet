@@ -77,6 +77,7 @@ fn Magnitude.exponent(self) -> Magnitude {
   require @sign != 0
 
   claim result.height() < max(@layers(), 1)
+  claim (result == zero) == (@abs() == one)
 
   if @is_plain() { return from_finite(float_log10(@top())) }
 

@@ -94,15 +94,16 @@ test "the search finds the count from any guess" {
   expect series.search(Magnitude(1000), guess) == Magnitude(9)
 }
 
-test "a float's logarithm is what the proofs assume" (number: F64) {
-  if 0.0 < number.abs() <= max_float {
-    expect has_sign_of_log(float_log10(number.abs()), number.abs())
-  }
+fn check_logs(size: F64) {
+  expect has_sign_of_log(float_log10(size), size) and has_sign_of_log(float_ln(size), size)
+}
+
+test "a float's logarithms are what the proofs assume" (number: F64) {
+  if 0.0 < number.abs() <= max_float { check_logs(number.abs()) }
 }
 
 test "so are the logarithms at the ends of the floats, and next to 1" {
-  size = each(5e-324, min_float, F64(1).nextafter(0.0), 1.0, F64(1).nextafter(2.0), max_float)
-  expect has_sign_of_log(float_log10(size), size)
+  check_logs(each(5e-324, min_float, F64(1).nextafter(0.0), 1.0, F64(1).nextafter(2.0), max_float))
 }
 
 test "values on either side of a layer's edge never cancel" {

@@ -12,6 +12,7 @@ const tenth: Magnitude = Magnitude { sign: 1, level: 0, key: 0.1 }
 // The base is negligible if the result is beyond floats, and has the size that a base of 10 or 0.1
 // would give.
 pub fn Magnitude.pow(self, exponent: Magnitude) -> Outcome fails Problem {
+  claim never panics except [assumption_failed]
   claim if succeeds and (self == zero or @abs() == one or exponent == zero) {
     result.negligible is none
   } else if succeeds {
@@ -42,6 +43,7 @@ pub fn Magnitude.pow(self, exponent: Magnitude) -> Outcome fails Problem {
 
 // Returns e^self.
 pub fn Magnitude.exp(self) -> Outcome fails Problem {
+  claim never panics except [assumption_failed]
   claim if succeeds {
     result.negligible == lost_operand(false, is_right_lost: self != zero and result.value == one)
   }
@@ -55,10 +57,12 @@ pub fn Magnitude.exp(self) -> Outcome fails Problem {
 
 // Returns the natural logarithm.
 pub fn Magnitude.ln(self) -> Magnitude fails Problem {
+  claim never panics except [assumption_failed]
   claim fails == (self <= zero)
+  claim if succeeds { (result == zero) == (self == one) }
 
   if @sign <= 0 { fail :logarithm_undefined }
-  if @is_plain() { from_finite(@key.ln()) } else { product(@exponent(), from_finite(ln_10)) }
+  if @is_plain() { from_finite(float_ln(@key)) } else { product(@exponent(), from_finite(ln_10)) }
 }
 
 // Returns the logarithm to `base`. If self is a whole power of the base, and both are floats, the
@@ -66,7 +70,8 @@ pub fn Magnitude.ln(self) -> Magnitude fails Problem {
 //
 // An operand is negligible if the result has the size that 10 or 0.1 in its place would give.
 pub fn Magnitude.log(self, base: Magnitude) -> Outcome fails Problem {
-  claim if self <= zero or base <= zero { fails :logarithm_undefined }
+  claim never panics except [assumption_failed]
+  claim fails == (self <= zero or base <= zero or base == one)
   claim if succeeds and result.value == zero {
     result.negligible is none
   } else if succeeds {
@@ -103,6 +108,7 @@ fn Magnitude.whole_if_exact(self, base: Magnitude, log: Magnitude) -> Magnitude 
 
 // Returns self!, which for a fraction is gamma(self + 1).
 pub fn Magnitude.factorial(self) -> Outcome fails Problem {
+  claim never panics except [assumption_failed]
   claim if self < zero { fails :negative_factorial }
   claim if succeeds {
     is_lost = self != zero and self != one and result.value == one
@@ -117,13 +123,15 @@ pub fn Magnitude.factorial(self) -> Outcome fails Problem {
 }
 
 fn positive_factorial(n: Magnitude) -> Magnitude fails Problem {
+  require n > zero
+
   if n.is_tiny() { return one }
   if n.is_plain() {
     gamma = float_factorial(n.key)
     if gamma.is_finite() { return from_finite(gamma) }
 
-    ln_gamma = (n.key + 1.0).ln_gamma()
-    if ln_gamma.is_finite() { return outside_floats(ln_gamma / ln_10) }
+    exponent = (n.key + 1.0).ln_gamma() / ln_10
+    if exponent.is_finite() { return outside_floats(exponent) }
   }
 
   // n is over 10^305, so (n / e)^n is the only part of Stirling's formula that reaches the top

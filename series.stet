@@ -16,6 +16,7 @@ const lost_beside_one = 5.551115123125783e-17
 // `:left` if a growing series would have the same sum without its first term, and `:right` if any
 // other would have the same sum without its last.
 pub fn Series.sum(self, count: Magnitude) -> Outcome fails Problem {
+  claim never panics except [assumption_failed]
   claim if succeeds {
     if @first == zero or count == zero {
       result.value == zero
@@ -53,17 +54,21 @@ fn unit_sum(ratio: Magnitude, count: Magnitude) -> Magnitude fails Problem {
   if ratio == zero or ratio.is_tiny() { return one }
 
   if ratio.is_plain() {
-    if has_converged(ratio.key, count) { return from_finite(endless_sum(ratio.key)) }
-    if stepped_sum(ratio, count) is some(total) { return from_finite(total) }
+    if has_converged(ratio.key, count) { return endless_sum(ratio) }
+    if stepped_sum(ratio, count) is some(total) { return total }
   }
 
   // The sum is (ratio^count - 1) / (ratio - 1).
   power = ratio.pow(count).value
   growth = sum(ratio, one.negated())
   if power.is_plain() {
-    is_near_one = 0.5 < power.key < 2.0
-    rise = if is_near_one { (count.key * ratio.top().ln()).expm1() } else { power.key - 1.0 }
-    return from_finite(rise).div(growth).value
+    rise = if 0.5 < power.key < 2.0 {
+      from_finite(float_expm1(count.key * ratio.top().ln()))
+    } else {
+      sum(power, one.negated())
+    }
+
+    return rise.div(growth).value
   }
 
   // The 1 is lost, so this works from the last term. Dividing the power by `growth` would be wrong
@@ -78,18 +83,22 @@ fn has_converged(ratio: F64, count: Magnitude) -> Bool {
 }
 
 // What a unit sum converges to, for a ratio between -1 and 1.
-fn endless_sum(ratio: F64) -> F64 { 1.0 / (1.0 - ratio) }
+fn endless_sum(ratio: Magnitude) -> Magnitude {
+  require ratio < one
+
+  quotient(one, sum(one, ratio.negated()))
+}
 
 // Adds up a short series by Horner's rule. It returns none if that would overflow, or if the terms
 // are fractions with alternating signs, whose rounding errors would outgrow their sum.
-fn stepped_sum(ratio: Magnitude, count: Magnitude) -> F64? {
+fn stepped_sum(ratio: Magnitude, count: Magnitude) -> Magnitude? {
   terms = try count.to_int()
   if terms > max_stepped_terms or (ratio < zero and not ratio.is_whole()) { return none }
 
   var total = 0.0
   for _ in 0..terms { total = total * ratio.key + 1.0 }
+  if not total.is_finite() { return none }
 
   // Rounding mustn't take a shrinking series past what it converges to.
-  if ratio < one and ratio > zero { return min(total, endless_sum(ratio.key)) }
-  if total.is_finite() { total } else { none }
+  if zero < ratio < one { min(from_finite(total), endless_sum(ratio)) } else { from_finite(total) }
 }
