@@ -1,5 +1,6 @@
-// What the proofs take on trust. The prover can't see into the standard library's logarithms and
-// exponentials, so the few facts that are needed about them are checked here, on every call.
+// What the proofs take on trust. The prover can't see into the standard library's logarithms,
+// exponentials and decimal conversions, so the few facts that it needs are checked here, on every
+// call.
 
 part of magnitude
 
@@ -50,4 +51,20 @@ fn checked_factor(factor: F64) -> F64 {
 
   if 0.0 < factor <= 2.0 { return factor }
   assumption_failed("a smaller value can't cancel a larger one, or more than double it")
+}
+
+// The fewest digits that identify a positive float, and the power of ten to multiply them by.
+fn float_digits(size: F64) -> (Int, Int) {
+  claim 0 < result.0 < 100_000_000_000_000_000 and -400 <= result.1 <= 400
+
+  if size.decimal_digits() is some((digits, exponent)) and digits > 0 { return (digits, exponent) }
+  assumption_failed("a top, or ten to a fraction, has decimal digits")
+}
+
+// Reads digits that don't start with 0, as if there were a point after the first.
+fn read_mantissa(digits: Str) -> F64 {
+  claim 1.0 <= result <= 10.0
+
+  if "0.{digits}e1".to_float() is some(mantissa) and 1.0 <= mantissa <= 10.0 { return mantissa }
+  assumption_failed("one digit and a fraction are read as a float from 1 to 10")
 }

@@ -8,6 +8,8 @@ type Run { sign: Sign, tens: Layers }
 // Reads a decimal number with an exponent of any length, such as `-12.5` or `4.02e2567`. Any number
 // of `10^` or `(10^)^7 ` may come before it, each with its own sign.
 pub fn Magnitude.parse(text: Str) -> Magnitude fails Problem {
+  claim never panics except [assumption_failed]
+
   var runs = List<Run>(), rest = text
   while read_run(rest) is some((run, after)) {
     decreases rest.size
@@ -57,11 +59,11 @@ fn read_whole(digits: Str) -> Magnitude {
 
 // The logarithm of the number that these digits spell, with a point after `whole_size` of them.
 fn digits_log10(digits: Str, whole_size: Size) -> F64 {
-  first = digits.bytes.find_where(digit => digit != '0') else panic("zero has no logarithm")
-  mantissa = "{digits[first..first + 1]}.{digits[first + 1..]}".to_float()
-    else panic("the digits were checked")
+  claim result.is_finite()
 
-  F64(whole_size - first - 1) + mantissa.log10()
+  significant = digits.trim_start_chars("0")
+  leading_zeros = digits.size - significant.size
+  F64(whole_size - leading_zeros - 1) + float_log10(read_mantissa(significant))
 }
 
 fn split_sign(text: Str) -> (Sign, Str) {

@@ -23,6 +23,8 @@ pub Magnitude is Shown {
 // `10^10^3.1e45` or `(10^)^7 3.1e45`, where the last has seven tens. It leaves out trailing zeros
 // and digits that the top float doesn't hold. Under 2^53, the whole part is always written in full.
 pub fn Magnitude.format(self, digits: Digits) -> Text {
+  claim never panics except [assumption_failed]
+
   if self == zero { return "0" }
   if @is_plain() { return @minus_sign() + format_float(@top(), digits) }
   if @top() >= scientific_limit { return @prefix(@layers()) + format_float(@top(), digits) }
@@ -34,7 +36,11 @@ pub fn Magnitude.format(self, digits: Digits) -> Text {
 
 // Writes the stack as it's stored, as in `10^1000.5`, with every digit of the top float. `parse`
 // reads that back as the same value, so it's the form to save.
-pub fn Magnitude.exact_text(self) -> Text { "{@prefix(@layers())}{@top()}" }
+pub fn Magnitude.exact_text(self) -> Text {
+  claim never panics
+
+  "{@prefix(@layers())}{@top()}"
+}
 
 fn Magnitude.minus_sign(self) -> Str {
   if @sign < 0 { "-" } else { "" }
@@ -59,6 +65,8 @@ fn format_float(size: F64, digits: Digits) -> Text {
 
 // Writes 10^exponent in scientific notation.
 fn format_power(exponent: F64, digits: Digits) -> Text {
+  require exponent.abs() < scientific_limit
+
   mantissa = Numeral.of_float(float_exp10(exponent - exponent.floor()))
   known_digits = reliable_digits - digit_count(Int(exponent.abs()))
   numeral = Numeral { ..mantissa, exponent: mantissa.exponent + Int(exponent.floor()) }
@@ -69,7 +77,7 @@ fn format_power(exponent: F64, digits: Digits) -> Text {
 type Numeral { digits: Int, exponent: Int }
 
 fn Numeral.of_float(size: F64) -> Numeral {
-  (digits, exponent) = size.decimal_digits() else panic("a top is always finite")
+  (digits, exponent) = float_digits(size)
   Numeral { digits, exponent }
 }
 
@@ -77,9 +85,14 @@ fn Numeral.leading_exponent(self) -> Int { @exponent + digit_count(@digits) - 1 
 
 // Keeps the first `count` digits, and rounds a half up.
 fn Numeral.rounded(self, count: Int) -> Numeral {
+  require count >= 1, 0 < @digits < 100_000_000_000_000_000, @exponent.abs() < 1 << 50
+
+  claim result.exponent.abs() < 1 << 51
+
   dropped = digit_count(@digits) - count
   if dropped <= 0 { return self }
 
+  prove Int(10).power(dropped) <= 10_000_000_000_000_000 by { cases dropped }
   unit = Int(10).pow(dropped)
   Numeral { digits: (@digits + unit / 2) / unit, exponent: @exponent + dropped }
 }
@@ -93,4 +106,10 @@ fn Numeral.scientific(self) -> Text {
   "{digits[..1]}{point}{digits[1..end]}e{@leading_exponent()}"
 }
 
-fn digit_count(number: Int) -> Int { "{number}".size }
+fn digit_count(number: Int) -> Int {
+  claim 1 <= result <= 20
+  claim if 0 <= number < 100_000_000_000_000 { result <= 14 }
+  claim if 0 <= number < 100_000_000_000_000_000 { result <= 17 }
+
+  "{number}".size
+}
