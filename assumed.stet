@@ -45,6 +45,16 @@ fn float_expm1(exponent: F64) -> F64 {
   if rise.is_finite() { rise } else { assumption_failed("expm1 roughly agrees with pow") }
 }
 
+// Returns ln(1 + rise).
+fn float_log1p(rise: F64) -> F64 {
+  require -1.0 < rise <= max_float
+
+  claim result.is_finite()
+
+  log = rise.log1p()
+  if log.is_finite() { log } else { assumption_failed("log1p is finite above -1") }
+}
+
 // What a value is multiplied by when one that's no larger is added to it.
 fn checked_factor(factor: F64) -> F64 {
   claim 0.0 < result <= 2.0

@@ -11,6 +11,8 @@ pub type Fit = terms(Magnitude) | all
 // Returns how many terms can be taken before their `sum` passes `limit`. Where several counts have
 // a sum that rounds to exactly the limit, it's any one of them, near the true answer.
 pub fn Series.terms_within(self, limit: Magnitude) -> Fit fails Problem {
+  claim never panics except [assumption_failed]
+  claim fails == (@first < zero or @ratio < zero or limit < zero)
   claim if succeeds and result is :terms(count) {
     limit >= zero and (count == zero or (limit >= @first and (count == one or @fits(count, limit))))
   }
@@ -21,31 +23,39 @@ pub fn Series.terms_within(self, limit: Magnitude) -> Fit fails Problem {
 
   // A second term doesn't fit, even if it's too small to show in the sum.
   if limit == @first { return :terms(one) }
-  if @ratio < one and @total(count_at(last_rank)) <= limit { return :all }
+  if @ratio < one and @total(largest) <= limit { return :all }
   :terms(@search(limit, rank_of(@estimate(limit))))
 }
 
-// Solves for the count, roughly, where the limit is over the first term. The result is at least 1.
+// Solves for the count, roughly, where the limit is over the first term.
 fn Series.estimate(self, limit: Magnitude) -> Magnitude fails Problem {
+  require zero < @first < limit, @ratio > zero
+
+  claim succeeds and result.sign > 0 and not result.is_tiny()
+
   multiple = quotient(limit, @first)
-  if @ratio == one { return multiple }
+  if @ratio == one { return max(one, multiple) }
   if not @ratio.is_plain() { return max(one, sum(one, multiple.log(@ratio).value)) }
 
-  rise = product(multiple, from_finite(@ratio.key - 1.0))
+  rise = product(multiple, sum(@ratio, one.negated()))
   if rise <= one.negated() { return one }  // The limit is within rounding of the endless sum.
 
-  log = if rise.is_plain() { from_finite(rise.key.log1p()) } else { rise.ln() }
-  max(one, quotient(log, @ratio.ln()))
+  log = if rise.is_plain() { from_finite(float_log1p(rise.key)) } else { rise.abs().ln() }
+  max(one, log.div(@ratio.ln()).value)
 }
 
 // Moves away from the guess in doubling steps until it has passed the answer, and then bisects. A
 // good guess takes two sums, and the worst takes about 250.
-fn Series.search(self, limit: Magnitude, guess: i128) -> Magnitude {
+fn Series.search(self, limit: Magnitude, guess: Rank) -> Magnitude {
+  require @ratio >= zero
+
   claim result == zero or @fits(result, limit)
 
   // The count at `low` fits, and the one at `high` doesn't.
-  var low = i128(0), high = last_rank + 1, probe = guess, step = i128(1)
+  var low = i128(0), high = last_rank + 1, probe = i128(guess)
+  var step: Rank = 1
   while high - low > 1 {
+    invariant 0 <= low < high <= last_rank + 1
     invariant count_at(low) == zero or @fits(count_at(low), limit)
     decreases high - low
 
@@ -71,11 +81,13 @@ spec fn Series.fits(self, count: Magnitude, limit: Magnitude) -> Bool {
 }
 
 fn Series.total_if_within(self, count: Magnitude, limit: Magnitude) -> Magnitude? {
+  require @ratio >= zero
+
   claim if result is not none { @fits(count, limit) }
 
   total = @total(count) catch problem {
     if problem is :too_many_layers { return none }
-    panic("a positive series always has a sum")
+    never
   }
 
   if total <= limit { total } else { none }
@@ -87,8 +99,12 @@ const plain_ranks: i128 = max_exact + floats_between(max_exact, max_float) + 1
 const ranks_per_layer: i128 = floats_between(min_top, max_float) + 1
 const last_rank: i128 = plain_ranks + max_layers * ranks_per_layer - 1
 
-// The rank of a positive value's whole part.
-fn rank_of(count: Magnitude) -> i128 {
+type Rank = i128 where 0 <= it <= last_rank
+
+// The rank of a value's whole part.
+fn rank_of(count: Magnitude) -> Rank {
+  require count.sign > 0, not count.is_tiny()
+
   if not count.is_plain() {
     lower_layers = (count.layers() - 1) * ranks_per_layer
     return plain_ranks + lower_layers + floats_between(min_top, count.top())
@@ -101,7 +117,7 @@ fn rank_of(count: Magnitude) -> i128 {
   }
 }
 
-fn count_at(rank: i128) -> Magnitude {
+fn count_at(rank: Rank) -> Magnitude {
   if rank < max_exact { return Magnitude.from_int(Int(rank)) }
   if rank < plain_ranks { return stack(0, float_after(max_exact, rank - max_exact)) }
 
@@ -109,6 +125,14 @@ fn count_at(rank: i128) -> Magnitude {
   stack(Int(stacked / ranks_per_layer) + 1, float_after(min_top, stacked % ranks_per_layer))
 }
 
-fn floats_between(low: F64, high: F64) -> i128 { i128(high.bits()) - i128(low.bits()) }
+fn floats_between(low: F64, high: F64) -> i128 {
+  claim -(1 << 64) < result < 1 << 64
 
-fn float_after(start: F64, steps: i128) -> F64 { F64.from_bits(start.bits() + u64(steps)) }
+  i128(high.bits()) - i128(low.bits())
+}
+
+fn float_after(start: F64, steps: i128) -> F64 {
+  require steps >= 0, steps <= floats_between(start, max_float)
+
+  F64.from_bits(start.bits() + u64(steps))
+}

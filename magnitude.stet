@@ -5,6 +5,8 @@
 
 pub module
 
+must only panic explicitly
+
 part assumed, layers, sums, products, powers, series, fitting, printing, parsing
 
 const max_float = 1.7976931348623157e308
@@ -99,6 +101,8 @@ pub Problem is Shown {
 
 pub const zero: Magnitude = Magnitude { sign: 0, level: 0, key: 0.0 }
 pub const one: Magnitude = Magnitude { sign: 1, level: 0, key: 1.0 }
+
+const largest: Magnitude = Magnitude { sign: 1, level: max_layers, key: max_float }
 
 // Converts a float, as in `Magnitude(2.5)`. It's exact, unless the float is subnormal.
 pub fn Magnitude.new(number: F64) -> Magnitude fails Problem {

@@ -24,7 +24,7 @@ pub fn Magnitude.pow(self, exponent: Magnitude) -> Outcome fails Problem {
     result.negligible == lost_operand(is_left_lost, is_right_lost)
   }
 
-  claim if succeeds and self > zero { result.value > zero }
+  claim if self > zero { fails :too_many_layers or (succeeds and result.value > zero) }
   claim if succeeds and self < zero {
     exponent.to_int() is some(n) and result.value.sign == if n % 2 == 0 { 1 } else { -1 }
   }

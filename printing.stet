@@ -81,7 +81,11 @@ fn Numeral.of_float(size: F64) -> Numeral {
   Numeral { digits, exponent }
 }
 
-fn Numeral.leading_exponent(self) -> Int { @exponent + digit_count(@digits) - 1 }
+fn Numeral.leading_exponent(self) -> Int {
+  require @exponent.abs() < 1 << 51
+
+  @exponent + digit_count(@digits) - 1
+}
 
 // Keeps the first `count` digits, and rounds a half up.
 fn Numeral.rounded(self, count: Int) -> Numeral {
@@ -93,11 +97,13 @@ fn Numeral.rounded(self, count: Int) -> Numeral {
   if dropped <= 0 { return self }
 
   prove Int(10).power(dropped) <= 10_000_000_000_000_000 by { cases dropped }
-  unit = Int(10).pow(dropped)
+  unit = Int(10).checked_pow(dropped) else never
   Numeral { digits: (@digits + unit / 2) / unit, exponent: @exponent + dropped }
 }
 
 fn Numeral.scientific(self) -> Text {
+  require @exponent.abs() < 1 << 51
+
   digits = "{@digits}"
   var end = digits.size
   while end > 1 and digits[end - 1] == '0' { end -= 1 }

@@ -45,6 +45,8 @@ pub fn Series.sum(self, count: Magnitude) -> Outcome fails Problem {
 }
 
 fn Series.total(self, count: Magnitude) -> Magnitude fails Problem {
+  claim if @ratio >= zero and fails { fails :too_many_layers }
+
   product(@first, unit_sum(@ratio, count))
 }
 
