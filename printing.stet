@@ -82,16 +82,16 @@ fn Numeral.of_float(size: F64) -> Numeral {
 }
 
 fn Numeral.leading_exponent(self) -> Int {
-  require @exponent.abs() < 1 << 51
+  require -(1 << 51) < @exponent < 1 << 51
 
   @exponent + digit_count(@digits) - 1
 }
 
 // Keeps the first `count` digits, and rounds a half up.
 fn Numeral.rounded(self, count: Int) -> Numeral {
-  require count >= 1, 0 < @digits < 100_000_000_000_000_000, @exponent.abs() < 1 << 50
+  require count >= 1, 0 < @digits < 100_000_000_000_000_000, -(1 << 50) < @exponent < 1 << 50
 
-  claim result.exponent.abs() < 1 << 51
+  claim -(1 << 51) < result.exponent < 1 << 51
 
   dropped = digit_count(@digits) - count
   if dropped <= 0 { return self }
@@ -102,7 +102,7 @@ fn Numeral.rounded(self, count: Int) -> Numeral {
 }
 
 fn Numeral.scientific(self) -> Text {
-  require @exponent.abs() < 1 << 51
+  require -(1 << 51) < @exponent < 1 << 51
 
   digits = "{@digits}"
   var end = digits.size
