@@ -1,5 +1,5 @@
 // Laws that relate several calls. They use only what a caller can see.
-import ./magnitude { Magnitude, Parts, Series }
+import ./magnitude { Magnitude, Parts, Series, one, zero }
 
 // Whether one stack of tens is less than another. A taller stack is always the greater, because
 // each layer's range starts where the one before it ends.
@@ -91,6 +91,26 @@ pub fn quotients_agree_with_floats(a: F64, b: F64) -> Bool {
   claim succeeds and result
 
   Magnitude(a).div(Magnitude(b)).value.to_float() == a / b
+}
+
+// A growing series loses its first term if taking it away changes nothing, or if the terms are so
+// tall that they all round to their sum. Any other loses its last if one fewer has the same sum.
+pub fn a_lost_term_is_named(series: Series, count: Magnitude) -> Bool {
+  claim if succeeds { result }
+
+  outcome = series.sum(count)
+  if series.first == zero or series.ratio == zero or count <= one {
+    return outcome.negligible is none
+  }
+
+  if series.ratio.abs() > one {
+    total = outcome.value
+    is_first_lost = total.sub(series.first).value == total or total == series.first
+    return outcome.negligible == if is_first_lost { :left } else { none }
+  }
+
+  is_last_lost = series.sum(count.sub(one).value).value == outcome.value
+  outcome.negligible == if is_last_lost { :right } else { none }
 }
 
 pub fn fitted_terms_stay_within_the_limit(series: Series, limit: Magnitude) -> Bool {

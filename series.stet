@@ -17,22 +17,22 @@ const lost_beside_one = 5.551115123125783e-17
 // other would have the same sum without its last.
 pub fn Series.sum(self, count: Magnitude) -> Outcome fails Problem {
   claim never panics except [assumption_failed]
-  claim if succeeds {
-    if @first == zero or count == zero {
-      result.value == zero
-    } else if count == one {
-      result.value == @first
-    } else {
-      @total(count) returns total and result.value == total
-    }
+  claim (fails :invalid_count) == (count < zero or not count.is_whole())
+  claim if @ratio >= zero and @first != zero and count >= zero and count.is_whole() {
+    succeeds == (@total(count) succeeds)
+  }
+
+  claim if succeeds and @first == zero {
+    result.value == zero
+  } else if succeeds {
+    @total(count) returns total and result.value == total
   }
 
   if count < zero or not count.is_whole() { fail :invalid_count }
-  if @first == zero or count == zero { return Outcome { value: zero } }
-  if count == one { return Outcome { value: @first } }
+  if @first == zero { return Outcome { value: zero } }
 
   value = @total(count)
-  if @ratio == zero { return Outcome { value } }
+  if count <= one or @ratio == zero { return Outcome { value } }
 
   if @ratio.abs() > one {
     // In a tall stack, every term and their sum can round to the same value.
@@ -45,9 +45,13 @@ pub fn Series.sum(self, count: Magnitude) -> Outcome fails Problem {
 }
 
 fn Series.total(self, count: Magnitude) -> Magnitude fails Problem {
-  claim if @ratio >= zero and fails { fails :too_many_layers }
+  claim if @ratio >= zero and fails { @ratio > one and fails :too_many_layers }
+  claim never fails :invalid_count
+  claim if count == zero { succeeds and result == zero }
+  claim if count == one or (count > one and @ratio == zero) { succeeds and result == @first }
 
-  product(@first, unit_sum(@ratio, count))
+  multiple = unit_sum(@ratio, count)
+  if multiple == one { @first } else { product(@first, multiple) }
 }
 
 // Returns 1 + ratio + ratio^2 + …, to `count` terms.
