@@ -13,8 +13,11 @@ pub type Fit = terms(Magnitude) | all
 pub fn Series.terms_within(self, limit: Magnitude) -> Fit fails Problem {
   claim never panics except [assumption_failed]
   claim fails == (@first < zero or @ratio < zero or limit < zero)
-  claim if succeeds and result is :terms(count) {
-    limit >= zero and (count == zero or (limit >= @first and (count == one or @fits(count, limit))))
+  claim if succeeds and result is :terms(count) { @is_last_to_fit(count, limit) }
+  claim if succeeds {
+    has_one_term = @first == zero or @ratio == zero
+    converges_within = @first < limit and @ratio < one and @fits(largest, limit)
+    (result is :all) == (@first <= limit and (has_one_term or converges_within))
   }
 
   if @first < zero or @ratio < zero or limit < zero { fail :negative_series }
@@ -47,16 +50,17 @@ fn Series.estimate(self, limit: Magnitude) -> Magnitude fails Problem {
 // Moves away from the guess in doubling steps until it has passed the answer, and then bisects. A
 // good guess takes two sums, and the worst takes about 250.
 fn Series.search(self, limit: Magnitude, guess: Rank) -> Magnitude {
-  require @ratio >= zero
+  require @ratio >= zero, zero < @first < limit
 
-  claim result == zero or @fits(result, limit)
+  claim @is_last_to_fit(result, limit)
 
   // The count at `low` fits, and the one at `high` doesn't.
   var low = i128(0), high = last_rank + 1, probe = i128(guess)
   var step: Rank = 1
   while high - low > 1 {
     invariant 0 <= low < high <= last_rank + 1
-    invariant count_at(low) == zero or @fits(count_at(low), limit)
+    invariant low == 0 or @fits(count_at(low), limit)
+    invariant high > last_rank or @passes(count_at(high), limit)
     decreases high - low
 
     if not (low < probe < high) { probe = low + (high - low) / 2 }
@@ -73,17 +77,62 @@ fn Series.search(self, limit: Magnitude, guess: Rank) -> Magnitude {
     step = min(2 * step, high - low)
   }
 
+  proof ranks_are_consecutive(low)
+  prove high == low + 1
+  prove identical(count_at(1), one)
+  prove low > 0
+  prove low == last_rank or @passes(next_count(count_at(low)), limit)
   count_at(low)
 }
 
 spec fn Series.fits(self, count: Magnitude, limit: Magnitude) -> Bool {
-  if @total(count) returns total { total <= limit }
+  @total(count) returns total and total <= limit
+}
+
+// A sum with too many layers for a Magnitude is over any limit.
+spec fn Series.passes(self, count: Magnitude, limit: Magnitude) -> Bool {
+  @total(count) fails :too_many_layers or (@total(count) returns total and total > limit)
+}
+
+// The terms fit, and either they use up the limit or another one wouldn't fit.
+spec fn Series.is_last_to_fit(self, count: Magnitude, limit: Magnitude) -> Bool {
+  if count == zero { return limit < @first }
+  if count == one and limit == @first { return true }
+
+  uses_up_limit = @total(count) returns total and total == limit
+  count > zero
+    and count.is_whole()
+    and @fits(count, limit)
+    and (uses_up_limit or count == largest or @passes(next_count(count), limit))
+}
+
+// The least whole number that's over `count` and that a Magnitude can hold.
+spec fn next_count(count: Magnitude) -> Magnitude {
+  require zero <= count < largest, count.is_whole()
+
+  claim result > count and result.is_whole()
+  claim every other: Magnitude {
+    if other > count and other.is_whole() { other >= result }
+  }
+
+  if count.to_int() is some(number) { return stack(0, F64(number + 1)) }
+  if count.top() == max_float { return stack(count.layers() + 1, min_top) }
+  stack(count.layers(), F64.from_bits(count.top().bits() + 1))
+}
+
+proof fn ranks_are_consecutive(rank: Rank) {
+  claim (count_at(rank) == largest) == (rank == last_rank)
+  claim if rank < last_rank { identical(count_at(rank + 1), next_count(count_at(rank))) }
 }
 
 fn Series.total_if_within(self, count: Magnitude, limit: Magnitude) -> Magnitude? {
   require @ratio >= zero
 
-  claim if result is not none { @fits(count, limit) }
+  claim if result is some(total) {
+    @total(count) returns sum and sum == total and total <= limit
+  }
+
+  claim if result is none { @passes(count, limit) }
 
   total = @total(count) catch problem {
     if problem is :too_many_layers { return none }
@@ -118,6 +167,8 @@ fn rank_of(count: Magnitude) -> Rank {
 }
 
 fn count_at(rank: Rank) -> Magnitude {
+  claim result >= zero and result.is_whole() and (result == zero) == (rank == 0)
+
   if rank < max_exact { return Magnitude.from_int(Int(rank)) }
   if rank < plain_ranks { return stack(0, float_after(max_exact, rank - max_exact)) }
 

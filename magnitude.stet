@@ -145,7 +145,8 @@ pub fn Magnitude.to_int(self) -> Int? {
 
 // Whether the value has no fraction, which is true of every value beyond 2^53.
 pub fn Magnitude.is_whole(self) -> Bool {
-  if @is_plain() { @key.floor() == @key } else { not @is_tiny() }
+  if not @is_plain() { return not @is_tiny() }
+  @top() >= max_exact or F64(Int(@key)) == @key
 }
 
 pub fn Magnitude.negated(self) -> Magnitude {

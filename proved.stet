@@ -114,8 +114,40 @@ pub fn a_lost_term_is_named(series: Series, count: Magnitude) -> Bool {
 }
 
 pub fn fitted_terms_stay_within_the_limit(series: Series, limit: Magnitude) -> Bool {
-  claim if succeeds { result }
+  require series.first >= zero, series.ratio >= zero, limit >= zero
+
+  claim succeeds and result
 
   :terms(count) = series.terms_within(limit) else return true
   series.sum(count).value <= limit
+}
+
+// terms_within's own claim says the same of larger counts, where the next one isn't just 1 more.
+pub fn another_term_would_pass_the_limit(series: Series, limit: Magnitude) -> Bool {
+  require series.first >= zero, series.ratio >= zero, limit >= zero
+
+  claim succeeds and result
+
+  :terms(count) = series.terms_within(limit) else return true
+  number = count.to_int() else return true
+  if series.sum(count).value == limit { return true }
+
+  longer = series.sum(Magnitude.from_int(number + 1)) catch :too_many_layers { return true }
+  longer.value > limit
+}
+
+// A series that never stops growing can't fit whole, and any other is tried at its longest.
+pub fn all_the_terms_stay_within_the_limit(
+  series: Series,
+  limit: Magnitude,
+  most: Magnitude,
+) -> Bool {
+  require series.first >= zero, series.ratio >= zero, limit >= zero
+  require most.parts()
+    == Parts { sign: 1, is_reciprocal: false, layers: Int.max_value(), top: F64.max_value() }
+
+  claim succeeds and result
+
+  if series.terms_within(limit) is not :all { return true }
+  (series.first == zero or series.ratio < one) and series.sum(most).value <= limit
 }

@@ -18,8 +18,12 @@ const lost_beside_one = 5.551115123125783e-17
 pub fn Series.sum(self, count: Magnitude) -> Outcome fails Problem {
   claim never panics except [assumption_failed]
   claim (fails :invalid_count) == (count < zero or not count.is_whole())
-  claim if @ratio >= zero and @first != zero and count >= zero and count.is_whole() {
-    succeeds == (@total(count) succeeds)
+  claim if fails and @ratio >= zero and count >= zero and count.is_whole() {
+    @first != zero
+      and @ratio > one
+      and count > one
+      and fails :too_many_layers
+      and not (@total(count) returns _)
   }
 
   claim if succeeds and @first == zero {
