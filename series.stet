@@ -9,6 +9,10 @@ pub data Series { first: Magnitude, ratio: Magnitude }
 // ratio other than 0, 1 or -1, the sum of any more is beyond 2^53.
 const max_stepped_terms = 64
 
+// A series that shrinks this fast is added one by one until it converges, within 80 terms. Its late
+// terms are as small as rounding errors, so changing to the formula could lower its sum.
+const max_quick_ratio = 0.625
+
 // Adding or subtracting a float this small leaves 1 as it was. It's 2^-54.
 const lost_beside_one = 5.551115123125783e-17
 
@@ -103,7 +107,8 @@ fn endless_sum(ratio: Magnitude) -> Magnitude {
 // are fractions with alternating signs, whose rounding errors would outgrow their sum.
 fn stepped_sum(ratio: Magnitude, count: Magnitude) -> Magnitude? {
   terms = try count.to_int()
-  if terms > max_stepped_terms or (ratio < zero and not ratio.is_whole()) { return none }
+  if terms > max_stepped_terms and not (0.0 < ratio.key <= max_quick_ratio) { return none }
+  if ratio < zero and not ratio.is_whole() { return none }
 
   var total = 0.0
   for _ in 0..terms { total = total * ratio.key + 1.0 }

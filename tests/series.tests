@@ -1,7 +1,8 @@
 import big { Integer }
 import magnitude { Magnitude, Outcome, Series, one, zero }
+import random
 import ./exact { agrees }
-import ./samples { for_edge_pairs, is_about, largest, ten_to, whole }
+import ./samples { any_positive, for_edge_pairs, is_about, largest, rounds, ten_to, whole }
 
 fn unit(ratio: F64) -> Series { Series { first: one, ratio: Magnitude(ratio) } }
 
@@ -34,6 +35,43 @@ test "sums of fractions agree with exact fractions" {
         total = total.mul_int(signed).add(denominator)
       }
     }
+  }
+}
+
+// The claims on terms_within compare a count with the next. These make that count the largest.
+fn check_rising(series: Series, count: Int) {
+  total = series.sum(whole(count)).value
+  expect total <= series.sum(whole(count + 1)).value
+  expect total <= series.sum(ten_to(400.0)).value
+}
+
+test "a positive term never lowers a sum where the formula takes over from adding" {
+  for step in 0..3000 {
+    for count in 62..84 { check_rising(unit(0.55 + F64(step) / 30_000.0), count) }
+  }
+}
+
+test "nor where one formula takes over from another" (seed: Int) {
+  var rng = random.new(seed)
+  for _ in 0..rounds {
+    growth = F64(10).pow(-14.0 * rng.float()) / 2.0
+    ratio = if rng.chance(0.5) { 1.0 + growth } else { 1.0 - growth }
+    series = Series { first: any_positive(edit rng), ratio: Magnitude(ratio) }
+
+    // The power reaches 2 or 0.5, converges, and leaves the floats.
+    for log in [F64(2).ln(), 54.0 * F64(2).ln(), F64.max_value().ln()] {
+      count = Int(min(log / ratio.ln().abs(), 1e14))
+      for near in max(count - 2, 0)..count + 2 { check_rising(series, near) }
+    }
+  }
+}
+
+test "nor in a random series" (seed: Int) {
+  var rng = random.new(seed)
+  for _ in 0..rounds {
+    series = Series { first: any_positive(edit rng), ratio: any_positive(edit rng) }
+    check_rising(series, rng.below(100))
+    check_rising(series, Int(F64(10).pow(14.0 * rng.float())))
   }
 }
 
