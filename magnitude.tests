@@ -42,6 +42,14 @@ test "a value that no float can hold isn't given as one" {
   expect stack(each(1, 2, -1, -2), 400.0).to_float() is none
 }
 
+test "a float is whole if it's its own floor" (number: F64) {
+  if is_normal(number) {
+    expect Magnitude(number).is_whole() == (number.floor() == number)
+  }
+
+  expect not Magnitude(F64(max_exact / 2) - 0.5).is_whole()
+}
+
 test "only a whole number whose digits are all known is given as an Int" {
   expect Magnitude.from_int(1 - max_exact).to_int() == 1 - max_exact
   expect Magnitude.from_int(max_exact + 1).to_int() is none

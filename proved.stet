@@ -43,6 +43,23 @@ pub fn floats_keep_their_order(a: F64, b: F64) -> Bool {
   (Magnitude(a) < Magnitude(b)) == (a < b) and Magnitude(a).to_float() == a
 }
 
+// The claims on counts and exponents rest on `is_whole` and `to_int`, so these pin them down.
+pub fn whole_numbers_come_back(number: Int) -> Bool {
+  require -(1 << 53) < number < 1 << 53
+
+  claim result
+
+  value = Magnitude.from_int(number)
+  value.is_whole() and value.to_int() == number
+}
+
+pub fn fractions_are_never_given_as_ints(value: Magnitude) -> Bool {
+  claim result
+
+  number = value.to_int() else return true
+  Magnitude.from_int(number) == value
+}
+
 fn is_normal_or_zero(number: F64) -> Bool {
   number == 0.0 or F64.smallest_normal() <= number.abs() <= F64.max_value()
 }
