@@ -96,6 +96,14 @@ test "neighboring counts have neighboring ranks, even across a layer's edge" {
   expect rank_of(stack(max_layers, max_float)) == last_rank
 }
 
+// A bad guess still gives the right count, so only its speed would show it.
+test "the first guess at a count is within a term of it" {
+  series = Series { first: Magnitude(0.1), ratio: Magnitude(each(0.999, 1.0, 1.15, 1e10)) }
+  count = each(2, 50, 5000)
+  guess = rank_of(series.estimate(series.sum(Magnitude.from_int(count)).value))
+  expect count - 1 <= guess <= count + 1
+}
+
 test "the search finds the count from any guess" {
   series = Series { first: one, ratio: Magnitude(2) }
   guess = each(i128(0), 1, 9, 10, plain_ranks, last_rank)

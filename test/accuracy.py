@@ -186,7 +186,7 @@ def pair(rng):
     a = positive(rng)
     b = positive(rng)
     if rng.random() < 0.3 and a.top < 1e300:
-        b = a._replace(top=a.top * (1 + offset(rng)))
+        b = a._replace(top=a.top + rng.choice([a.top * offset(rng), rng.uniform(0, 5)]))
     return signed(rng, a), signed(rng, b)
 
 
@@ -197,6 +197,8 @@ def power_operands(rng):
 
 
 def log_operands(rng):
+    if rng.random() < 0.2:
+        return Stack.of(1 + offset(rng)), Stack.of(1 + rng.randint(1, 1000) * 2**-52)
     base = positive(rng)
     return (positive(rng), base) if base != Stack.of(1) else log_operands(rng)
 

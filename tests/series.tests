@@ -51,6 +51,12 @@ test "a positive term never lowers a sum where the formula takes over from addin
   }
 }
 
+test "nor where the terms that are added reach what they converge to" {
+  for thousandths in 1..650 {
+    for count in 0..84 { check_rising(unit(F64(thousandths) / 1000.0), count) }
+  }
+}
+
 test "nor where one formula takes over from another" (seed: Int) {
   var rng = random.new(seed)
   for _ in 0..rounds {

@@ -21,6 +21,11 @@ test "a sum carries on past both ends of the floats" {
   expect is_about(ten_to(-1000.0).add(ten_to(-1000.0)).value, -1, 999.698970004336019)
 }
 
+test "neighbors beyond floats have an accurate difference" {
+  next = ten_to(F64(400).nextafter(500.0))
+  expect is_about(next.sub(ten_to(400.0)).value, 1, 387.116895879484319)
+}
+
 test "a sum that only just overflows a float keeps its nearest value" {
   largest_float = Magnitude(F64.max_value())
   expect largest_float.add(Magnitude(1e292)) == Outcome { value: largest_float, negligible: :right }
@@ -40,6 +45,11 @@ test "an operand that's too small is named" {
   expect one.sub(inverse_tower(3, 400.0)) == Outcome { value: one, negligible: :right }
   expect ten_to(1000.0).add(ten_to(980.0)).negligible == :right
   expect ten_to(1000.0).add(ten_to(990.0)).negligible is none
+}
+
+test "doubling counts for as long as the top can show it" {
+  top = F64(10).powi(each(3..22))
+  expect ten_to(top).add(ten_to(top)).value == ten_to(top + 0.301029995663981195)
 }
 
 test "doubling is lost on a large enough value" {
