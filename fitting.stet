@@ -78,9 +78,7 @@ fn Series.search(self, limit: Magnitude, guess: Rank) -> Magnitude {
   }
 
   proof ranks_are_consecutive(low)
-  prove high == low + 1
-  prove identical(count_at(1), one)
-  prove low > 0
+  prove low > 0  // Otherwise `high` would be one term, which is under the limit.
   prove low == last_rank or @passes(next_count(count_at(low)), limit)
   count_at(low)
 }

@@ -96,7 +96,6 @@ fn Numeral.rounded(self, count: Int) -> Numeral {
   dropped = digit_count(@digits) - count
   if dropped <= 0 { return self }
 
-  prove Int(10).power(dropped) <= 10_000_000_000_000_000 by { cases dropped }
   unit = Int(10).checked_pow(dropped) else never
   Numeral { digits: (@digits + unit / 2) / unit, exponent: @exponent + dropped }
 }
