@@ -3,6 +3,7 @@
 ## Open questions about the spec
 - **How should an operation "say so"?** It returns an `Outcome`, which has the value and names the operand that was lost. It doesn't fail, since a growing total outruns its small terms in normal use.
 - **What if the lost operand isn't small?** High in the stack, `x * x` is `x`. That's reported in the same way: an operand is negligible whenever it should have changed the result's size and didn't.
+- **What does it mean to lose a base, or the number in a logarithm?** They enter through their log10, so 10 and 0.1 are the ones that change nothing. Any other is negligible if the result has the size that 10 in its place would give. `pow` only reports that of a result beyond floats.
 
 ## Rules that must always hold
 1. A value has one form, so two values are equal exactly when they're the same number.
@@ -21,6 +22,7 @@
 - A negligible factor's sign still counts.
 - `to_int` gives none from 2^53 on, where the last digits may have been rounded. `to_float` gives none for a value that would overflow, or would become 0.
 - A subnormal float is held as a reciprocal, to about 13 digits.
+- A sum that's over the largest float by less than a part in 10^16 stays that float, where the floats' own sum may be infinite.
 - `terms_within` refuses a negative first term, ratio or limit. It goes by the rounded sums that `sum` gives, and reports no negligible operand of its own. A limit that equals the first term fits just one term, unless the rest are 0.
 - Values from 0.00001 up to 2^53 print without an exponent, and keep their whole part however few digits are asked for. A printed half rounds away from zero.
 - `parse` allows no whitespace around the number and no separators in it.
