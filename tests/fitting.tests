@@ -66,6 +66,12 @@ test "terms that are lost in rounding don't come free" {
   expect coarse.terms_within(ten_to(1e18 + 128.0)) == :terms(whole(425))
 }
 
+test "a tall third term doesn't fit because the second is 1" {
+  tall = Magnitude.tower(3, 400.0)
+  expect Series { first: tall.reciprocal(), ratio: tall }.terms_within(whole(100))
+    == :terms(whole(2))
+}
+
 test "negative terms and limits are refused" {
   expect series_of(-1.0, 2.0).terms_within(one) fails :negative_series
   expect series_of(1.0, -2.0).terms_within(one) fails :negative_series

@@ -97,6 +97,15 @@ test "the ratio can be beyond floats" {
   expect Series { first: whole(5), ratio: tall.reciprocal() }.sum(tall).value == whole(5)
 }
 
+test "a first term that cancels a tall ratio doesn't cancel its square too" {
+  tall = each(Magnitude.tower(3, 400.0), Magnitude.tower(2, 1e18))
+  ratio = each(tall, tall.negated())
+  series = Series { first: ratio.reciprocal(), ratio }
+  expect series.sum(whole(2)).value == one
+  expect series.sum(whole(3)).value == ratio
+  expect series.sum(whole(4)).value == tall
+}
+
 test "a term that's too small is reported, by the end that it's at" {
   expect unit(each(2.0, 0.5, 1.0, -1.0, 0.0, -0.5)).sum(whole(each(0, 1, 2, 50))).negligible is none
   expect unit(2.0).sum(whole(60)).negligible == :left
