@@ -89,6 +89,14 @@ pub fn is_about(value: Magnitude, layers: Int, top: F64) -> Bool {
     and (F64(parts.sign) * parts.top).is_near(top, 1e-14 * top.abs())
 }
 
+// Whether two positive values agree to 6 digits of their tops, even across a layer's edge.
+pub fn are_close(a: Magnitude, b: Magnitude) -> Bool {
+  (low, high) = (min(a, b), max(a, b))
+  lowered = with_top(high, high.parts().top * 0.999999)
+  raised = with_top(low, low.parts().top * 0.999999)
+  if low.parts().is_reciprocal { raised >= high } else { lowered <= low }
+}
+
 // Calls `check` with random pairs. Some are close in size, which two separate draws seldom are.
 pub fn for_pairs(seed: Int, check: fn(Magnitude, Magnitude) fails Problem) {
   values = edges()
@@ -109,13 +117,16 @@ pub fn for_edge_pairs(check: fn(Magnitude, Magnitude) fails Problem) {
 }
 
 fn near(edit rng: Rng, value: Magnitude) -> Magnitude {
+  top = value.parts().top * (1.0 - F64(10).pow(-1.0 - 16.0 * rng.float()))
+  with_any_sign(edit rng, with_top(value, top))
+}
+
+// Returns the positive value that has the same layers, and another top.
+fn with_top(value: Magnitude, top: F64) -> Magnitude {
   parts = value.parts()
-  top = parts.top * (1.0 - F64(10).pow(-1.0 - 16.0 * rng.float()))
-  size = if parts.is_reciprocal {
+  if parts.is_reciprocal {
     inverse_tower(parts.layers, top)
   } else {
     Magnitude.tower(parts.layers, top)
   }
-
-  with_any_sign(edit rng, size)
 }

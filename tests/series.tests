@@ -2,7 +2,9 @@ import big { Integer }
 import magnitude { Magnitude, Outcome, Series, one, zero }
 import random
 import ./exact { agrees }
-import ./samples { any_positive, for_edge_pairs, is_about, largest, rounds, ten_to, whole }
+import ./samples {
+  any_positive, are_close, for_edge_pairs, is_about, largest, positive_edges, rounds, ten_to, whole,
+}
 
 fn unit(ratio: F64) -> Series { Series { first: one, ratio: Magnitude(ratio) } }
 
@@ -35,6 +37,32 @@ test "sums of fractions agree with exact fractions" {
         total = total.mul_int(signed).add(denominator)
       }
     }
+  }
+}
+
+// Makes each term from the one before, and adds them up, as a caller would without a Series.
+fn check_term_by_term(first: Magnitude, ratio: Magnitude) {
+  var term = first, total = zero
+  for count in 1..=6 {
+    total = total.add(term).value
+    expect are_close(Series { first, ratio }.sum(whole(count)).value, total)
+    term = term.mul(ratio).value
+  }
+}
+
+test "a short series of edge cases is the sum of its terms" {
+  for first in positive_edges() {
+    for ratio in positive_edges() { check_term_by_term(first, ratio) }
+  }
+}
+
+test "so is a random one, even if its terms pass from tiny to tall" (seed: Int) {
+  var rng = random.new(seed)
+  for _ in 0..rounds {
+    ratio = any_positive(edit rng)
+    other = any_positive(edit rng)
+    check_term_by_term(other, ratio)
+    check_term_by_term(other.div(ratio).value, ratio)
   }
 }
 
