@@ -58,6 +58,12 @@ fn Series.total(self, count: Magnitude) -> Magnitude fails Problem {
   claim if count == zero { succeeds and result == zero }
   claim if count == one or (count > one and @ratio == zero) { succeeds and result == @first }
 
+  // A tall ratio equals its own powers, so a first term that cancels the ratio would cancel them
+  // all. That term is lost beside the second, which is 1 or -1, so the sum starts from there.
+  if count > one and @ratio.height() > 0 and product(@first, @ratio).abs() == one {
+    return unit_sum(@ratio, sum(count, one.negated())).times_sign(@first.sign * @ratio.sign)
+  }
+
   multiple = unit_sum(@ratio, count)
   if multiple == one { @first } else { product(@first, multiple) }
 }
