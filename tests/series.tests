@@ -21,6 +21,10 @@ test "sums of whole terms agree with big integers" {
   }
 }
 
+test "4 - 3 is exactly 1, though the ratio between them is a fraction" {
+  expect Series { first: whole(4), ratio: Magnitude(-0.75) }.sum(whole(2)) == Outcome { value: one }
+}
+
 test "sums of fractions agree with exact fractions" {
   // These ratios are multiples of 2^-40, and some are very near 1 or -1.
   scale = 1 << 40
