@@ -21,6 +21,31 @@ test "sums of whole terms agree with big integers" {
   }
 }
 
+// Follows a series for as long as its terms are whole, and they and their sum fit a float's digits.
+fn check_whole_terms(numerator: Int, denominator: Int, first: Int) {
+  series = Series { first: whole(first), ratio: Magnitude(F64(numerator) / F64(denominator)) }
+  var term = first, total = first
+  for count in 1..=60 {
+    expect series.sum(whole(count)).value == whole(total)
+    if term % denominator != 0 { return }
+
+    term = term / denominator * numerator
+    total += term
+    if max(term.abs(), total.abs()) > 1 << 53 { return }
+  }
+}
+
+test "whole terms have an exact sum, whatever fraction their ratio is" {
+  for denominator in [2, 4, 8, 16, 128] {
+    for numerator in -3 * denominator..=3 * denominator {
+      for twos in 0..=50 {
+        check_whole_terms(numerator, denominator, 1 << twos)
+        check_whole_terms(numerator, denominator, -7 << twos)
+      }
+    }
+  }
+}
+
 test "4 - 3 is exactly 1, though the ratio between them is a fraction" {
   expect Series { first: whole(4), ratio: Magnitude(-0.75) }.sum(whole(2)) == Outcome { value: one }
 }
