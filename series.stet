@@ -109,15 +109,19 @@ fn endless_sum(ratio: Magnitude) -> Magnitude {
   quotient(one, sum(one, ratio.negated()))
 }
 
-// Adds up a short series by Horner's rule. It returns none if that would overflow, or if the terms
-// are fractions with alternating signs, whose rounding errors would outgrow their sum.
+// Adds up a short series by Horner's rule. It returns none if that would overflow, or if it would
+// round terms that have alternating signs, since the errors could outgrow their sum.
 fn stepped_sum(ratio: Magnitude, count: Magnitude) -> Magnitude? {
   terms = try count.to_int()
   if terms > max_stepped_terms and not (0.0 < ratio.key <= max_quick_ratio) { return none }
-  if ratio < zero and not ratio.is_whole() { return none }
 
   var total = 0.0
-  for _ in 0..terms { total = total * ratio.key + 1.0 }
+  for _ in 0..terms {
+    next = total * ratio.key + 1.0
+    if ratio < zero and total.mul_add(ratio.key, 1.0 - next) != 0.0 { return none }
+    total = next
+  }
+
   if not total.is_finite() { return none }
 
   // Rounding mustn't take a shrinking series past what it converges to.
