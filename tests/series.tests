@@ -138,6 +138,14 @@ test "nor in a random series" (seed: Int) {
   }
 }
 
+test "a sum that's a float keeps its digits, though a power of its ratio isn't one" {
+  expect unit(-2.0).sum(whole(1025)).value == Magnitude(1.1984620899082105e308)
+
+  doubling = Series { first: Magnitude(F64(2).powi(-1000)), ratio: whole(2) }
+  expect doubling.sum(whole(1030)).value == whole(1 << 30)
+  expect doubling.terms_within(Magnitude(1073741823.9999)) == :terms(whole(1029))
+}
+
 test "the count can be beyond floats" {
   count = ten_to(400.0)
   expect is_about(unit(2.0).sum(count).value, 2, 399.478609772345675)
