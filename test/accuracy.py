@@ -215,7 +215,19 @@ def factorial_operands(rng):
     return (Stack.of(rng.uniform(0, 180)) if rng.random() < 0.5 else exponent(rng),)
 
 
+def steep_series_operands(rng):
+    """A series of floats whose sum is near the largest float, or whose ratio's powers pass it."""
+    first = rng.choice([1, rng.random(), 10 ** rng.uniform(-307, 0), sys.float_info.min])
+    ratio = 1 + rng.choice([max(offset(rng), 2**-52), rng.randint(1, 9), 1e300 ** rng.random()])
+    room = -math.log(first) * rng.choice([0, rng.random(), 1])
+    count = int((math.log(sys.float_info.max) + room) / math.log(ratio)) + rng.randint(0, 2)
+    sign = rng.choice([1, -1]) if count < 2**53 else 1
+    return signed(rng, Stack.of(first)), Stack.of(sign * ratio), Stack.of(count)
+
+
 def series_operands(rng):
+    if rng.random() < 0.25:
+        return steep_series_operands(rng)
     count = rng.choice([rng.randint(2, 70), rng.randint(2, 2000), round(10 ** rng.uniform(1, 15))])
     first = signed(rng, positive(rng))
     if rng.random() < 0.1:
@@ -238,10 +250,7 @@ def log_units(answer, a, base):
     return 2
 
 
-def series_units(answer, _first, ratio, count):
-    unit_sum = series_sum(ONE, ratio.exact(), count.exact())
-    if answer.height == 0 and unit_sum.log > MIN_TOP:
-        return 2 * unit_sum.log * LN_10
+def series_units(_answer, _first, _ratio, count):
     return 4 + int(count.top) // 2 if count.height == 0 and count.top <= 64 else 4
 
 
