@@ -98,9 +98,12 @@ test "so is a random one, even if its terms pass from tiny to tall" (seed: Int) 
 // The claims on terms_within compare a count with the next. These make that count the largest.
 fn check_rising(series: Series, count: Int) {
   total = series.sum(whole(count)).value
-  expect total <= series.sum(whole(count + 1)).value
+  expect total <= series.sum(whole(count + stride(count))).value
   expect total <= series.sum(ten_to(400.0)).value
 }
+
+// From 2^53 on, a count has to grow by more than 1 to be another float.
+fn stride(count: Int) -> Int { max(count >> 52, 1) }
 
 test "a positive term never lowers a sum where the formula takes over from adding" {
   for step in 0..3000 {
@@ -117,14 +120,29 @@ test "nor where the terms that are added reach what they converge to" {
 test "nor where one formula takes over from another" (seed: Int) {
   var rng = random.new(seed)
   for _ in 0..rounds {
-    growth = F64(10).pow(-14.0 * rng.float()) / 2.0
+    growth = F64(10).pow(-15.0 * rng.float()) / 2.0
     ratio = if rng.chance(0.5) { 1.0 + growth } else { 1.0 - growth }
     series = Series { first: any_positive(edit rng), ratio: Magnitude(ratio) }
 
     // The power reaches 2 or 0.5, converges, and leaves the floats.
     for log in [F64(2).ln(), 54.0 * F64(2).ln(), F64.max_value().ln()] {
-      count = Int(min(log / ratio.ln().abs(), 1e14))
-      for near in max(count - 2, 0)..count + 2 { check_rising(series, near) }
+      count = Int(log / ratio.ln().abs())
+      for steps in -2..2 { check_rising(series, max(count + steps * stride(count), 0)) }
+    }
+  }
+}
+
+test "nor where a very slow series reaches the end of the floats" (seed: Int) {
+  var rng = random.new(seed)
+  for _ in 0..rounds {
+    ratio = 1.0 + F64(rng.between(1, 2000)) * F64.epsilon()
+    first = F64(10).pow(-3.0 * rng.float())
+    series = Series { first: Magnitude(first), ratio: Magnitude(ratio) }
+
+    // The power leaves the floats, and so do the sum from 1 and the sum from `first`.
+    for factor in [1.0, ratio - 1.0, (ratio - 1.0) / first] {
+      count = Int((F64.max_value().ln() + factor.ln()) / ratio.ln())
+      for steps in -4..4 { check_rising(series, count + steps * stride(count)) }
     }
   }
 }
@@ -134,7 +152,7 @@ test "nor in a random series" (seed: Int) {
   for _ in 0..rounds {
     series = Series { first: any_positive(edit rng), ratio: any_positive(edit rng) }
     check_rising(series, rng.below(100))
-    check_rising(series, Int(F64(10).pow(14.0 * rng.float())))
+    check_rising(series, Int(F64(10).pow(18.0 * rng.float())))
   }
 }
 
