@@ -16,6 +16,9 @@ const max_quick_ratio = 0.625
 // Adding or subtracting a float this small leaves 1 as it was. It's 2^-54.
 const lost_beside_one = 5.551115123125783e-17
 
+// A larger unit sum, or its last term, may be beyond floats, where only about 12 digits are kept.
+const max_precise_multiple: Magnitude = Magnitude { sign: 1, level: 0, key: 1e307 }
+
 // Returns the sum of the first `count` terms. Its operands are the terms, so `negligible` is
 // `:left` if a growing series would have the same sum without its first term, and `:right` if any
 // other would have the same sum without its last.
@@ -65,7 +68,29 @@ fn Series.total(self, count: Magnitude) -> Magnitude fails Problem {
   }
 
   multiple = unit_sum(@ratio, count)
-  if multiple == one { @first } else { product(@first, multiple) }
+  if multiple == one { return @first }
+
+  total = product(@first, multiple)
+  has_lost_digits = total.is_plain() and multiple.abs() > max_precise_multiple
+  if has_lost_digits { @steep_sum(count) else total } else { total }
+}
+
+// Sums a series whose last term dwarfs its first, and whose sum is roughly known to be a float. The
+// ratio's power is applied in halves, since the whole of it may not be one. It returns none unless
+// the operands are floats and the terms grow.
+fn Series.steep_sum(self, count: Magnitude) -> Magnitude? {
+  are_plain = @first.is_plain() and @ratio.is_plain() and count.is_plain()
+  if not are_plain or @ratio == one { return none }
+
+  ratio = @ratio.key
+  half_count = ((count.key - 1.0) / 2.0).floor()
+  half = ratio.pow(half_count)
+  left_over = ratio.pow((count.key - 2.0 * half_count) - 1.0)
+  total = @first.key * half * left_over * (ratio / (ratio - 1.0)) * half
+  if is_normal(total) { return from_finite(total) }
+
+  // It has only just overflowed, and a higher top could be over the rougher sum of more terms.
+  stack(1, min_top).times_sign(if total < 0.0 { -1 } else { 1 })
 }
 
 // Returns 1 + ratio + ratio^2 + …, to `count` terms.
