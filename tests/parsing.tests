@@ -28,6 +28,15 @@ test "a number can have any count of digits" {
   expect Magnitude.parse("1" + "0".repeat(1000) + "e-1000") == one
 }
 
+test "thousands of zeros don't move a number's point" {
+  zeros = "0".repeat(each(5000, 100_000))
+  expect Magnitude.parse("{zeros}1e400") == ten_to(400.0)
+  expect Magnitude.parse("1e{zeros}400") == ten_to(400.0)
+  expect Magnitude.parse("0.{zeros}1e{zeros.size + 401}") == ten_to(400.0)
+  expect Magnitude.parse("0.{zeros}15e{zeros.size + 1}") == Magnitude(1.5)
+  expect Magnitude.parse("1{zeros}e-{zeros.size + 400}") == ten_to(-400.0)
+}
+
 test "a stack of tens is brought to its normal form" {
   expect Magnitude.parse("10^2") == whole(100)
   expect Magnitude.parse("-10^-10^2") == Magnitude(-1e-100)
