@@ -1,22 +1,24 @@
 # Notes
 
 ## Open questions about the spec
-- **How should an operation "say so"?** It returns an `Outcome`, which has the value and names the operand that was lost. It doesn't fail, since a growing total outruns its small terms in normal use.
-- **What if the lost operand isn't small?** High in the stack, `x * x` is `x`. That's reported in the same way: an operand is negligible whenever it should have changed the result's size and didn't.
-- **What does it mean to lose a base, or the number in a logarithm?** They enter through their log10, so 10 and 0.1 are the ones that change nothing. Any other is negligible if the result has the size that 10 in its place would give. `pow` only reports that of a result beyond floats, so 10.000000000000002^0.001 names nothing, though it equals 10^0.001.
-- **Should terms fit a limit by their rounded sum, or their true one?** It's the rounded one, so that paying `sum` never overdraws. From 2^53 on, the true one can be over by a rounding: 3002399751580331 threes are said to fit 2^53, and are 1 more.
-- **Should a logarithm be whole when a whole power rounds to its number?** It's made whole only if that moves it by under a part in 10^14. Always doing so would give 2 for the log of 1.0001^2 to base 1.0001, but would drop real fractions with a base still nearer 1.
+There are none.
 
 ## Rules that must always hold
 1. A value has one form, so two values are equal exactly when they're the same number.
 2. The larger of two numbers always compares as larger, whatever their layers and signs.
 3. Sums and products of whole numbers are exact for as long as they fit a float's digits.
-4. If an operand was too small to affect the result, I'm told which one. If it did affect the result, I'm not.
+4. If an operand was too small to affect the result, I'm told which one. If it did affect the result, I'm not. The rules below say what counts as lost, and `terms_within` gives no report.
 5. I never get an infinity, a NaN or a crash. An operation that has no answer fails, and says why.
-6. The terms that I'm told fit a limit never add up to more than that limit.
+6. The terms that I'm told fit a limit never have a `sum` over that limit. That's the rounded sum that the package gives, so paying it never overdraws. From 2^53 on, their true sum can be over by a rounding: 3002399751580331 threes fit 2^53, and are 1 more.
 7. What's printed is the value, rounded, with no more digits than are known.
+8. Every count from `choose`, `arrange` or `split` is a whole number, and it's exactly right whenever the true count is under 2^53. A true count of 2^53 or more never comes out under 2^53.
+9. The same question has the very same count, however it's put. The order of the groups doesn't matter. For n under 2^53, choosing k, choosing n - k, and splitting into groups of k and n - k are all equal.
 
 ## Other rules
+- An operation that loses an operand doesn't fail, since a growing total outruns its small terms in normal use. It names the operand beside the value.
+- A lost operand needn't be small. High in the stack, `x * x` is `x`, and that's reported in the same way: an operand is negligible whenever it should have changed the result's size and didn't.
+- A base, or the number in a logarithm, enters through its log10, so 10 and 0.1 are the ones that change nothing. Any other is negligible if the result has the size that 10 in its place would give. `pow` only reports that of a result beyond floats, so 10.000000000000002^0.001 names nothing, though it equals 10^0.001.
+- When a whole power rounds to a logarithm's number, the logarithm is made whole only if that moves it by under a part in 10^14. Always doing so would drop real fractions with a base very near 1.
 - 0^0 is 1.
 - A negative number's power fails if the exponent is a fraction, or is 2^53 or more in size, since a rounded exponent could give the wrong sign. So does the sum of that many alternating terms, unless it has converged.
 - A fraction's factorial is gamma(x + 1). A negative number has none.
@@ -28,3 +30,5 @@
 - `terms_within` refuses a negative first term, ratio or limit. It goes by the rounded sums that `sum` gives, and reports no negligible operand of its own. A limit that equals the first term fits just one term, unless the rest are 0.
 - Values from 0.00001 up to 2^53 print without an exponent, and keep their whole part however few digits are asked for. A printed half rounds away from zero.
 - `parse` allows no whitespace around the number and no separators in it. It refuses a value that was rounded up past the very largest when it was printed.
+- When a count names a lost operand, "ten times k", "10^k" and "the sum of the rest" are the rounded values that `mul`, `exp10` and `add` give. The rest are added smallest first.
+- For n under 2^53, arranging k of n equals splitting into a group of n - k and k groups of 1. Arranging n - 1 of n equals n's factorial.
