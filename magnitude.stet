@@ -8,6 +8,7 @@ pub module
 must only panic explicitly
 
 part assumed, layers, sums, products, powers, series, fitting, printing, parsing
+part counting, exact_counts, stirling
 
 const max_float = 1.7976931348623157e308
 const min_float = 2.2250738585072014e-308  // Smaller floats are subnormal, and have fewer digits.
@@ -80,6 +81,7 @@ pub type Problem =
   | invalid_count
   | negative_series
   | too_many_layers
+  | invalid_amount
 
 pub Problem is Shown {
   fn text(self) -> Text {
@@ -95,6 +97,8 @@ pub Problem is Shown {
       :invalid_count => "a count of terms has to be a whole number, and can't be negative"
       :negative_series => "terms can't be fitted to a limit if they or the limit are negative"
       :too_many_layers => "the result has more layers than an Int can count"
+      :invalid_amount =>
+        "a number of things to choose, arrange or split has to be whole, and can't be negative"
     }
   }
 }

@@ -54,6 +54,11 @@ pub fn edges() -> List<Magnitude> {
   positives.reversed().map(value => value.negated()) + [magnitude.zero] + positives
 }
 
+// The edges that can be a number of things.
+pub fn amounts() -> List<Magnitude> {
+  edges().filter(value => value.sign >= 0 and value.is_whole())
+}
+
 // Draws a positive value. Many are near where floats end, since the formulas change there.
 pub fn any_positive(edit rng: Rng) -> Magnitude {
   spread = F64(10).pow(-16.0 * rng.float())

@@ -1,0 +1,76 @@
+import big { Integer }
+import magnitude { Magnitude, Outcome, Problem, one, zero }
+import ./samples { amounts, is_about, largest, ten_to, whole }
+
+fn choose(k: Int, n: Int) -> Magnitude { whole(n).choose(whole(k)).value }
+
+test "a count under 2^53 converts to its integer" {
+  expect choose(5, 52).to_int() == 2598960
+  expect choose(each(2, 198), 200).to_int() == 19900
+  expect choose(28, 56).to_int() == 7648690600760440
+  expect choose(2, 134217728).to_int() == 9007199187632128
+}
+
+test "a count of 2^53 or more doesn't" {
+  expect "{choose(28, 57)}" == "1.50336e16" and choose(28, 57).to_int() is none
+  expect "{choose(2, 134217729)}" == "9.0072e15" and choose(2, 134217729).to_int() is none
+}
+
+test "large counts print as the ticket has them" {
+  (k, n, printed) = each(
+    ("2", "1e18", "5e35"),
+    ("3", "1e400", "1.66667e1199"),
+    ("500000", "1000000", "7.89958e301026"),
+    ("1e50", "1e100", "10^5.04343e51"),
+  )
+
+  outcome = Magnitude.parse(n).choose(Magnitude.parse(k))
+  expect "{outcome.value}" == printed and outcome.negligible is none
+}
+
+test "counts under 2^53 agree with Pascal's triangle" {
+  var row: List<Integer> = [Integer.from_int(1)]
+  for n in 0..=100 {
+    for k, exact in row {
+      if exact.to_int() is some(count) and count < 1 << 53 {
+        expect choose(k, n).to_int() == count
+      } else {
+        expect choose(k, n) >= whole(1 << 53)
+      }
+    }
+
+    row = List.filled_by(n + 2, k => if 0 < k <= n { row[k - 1].add(row[k]) } else { row[0] })
+  }
+}
+
+test "counts beyond floats agree with logarithms that were worked to more digits" {
+  expect is_about(choose(515, 1030), 1, 308.456311571767513)
+  expect is_about(choose(999_999_999_999_900, 1_000_000_000_000_000), 1, 1342.02999634528206)
+  expect is_about(ten_to(300.0).choose(whole(2)).value, 1, 599.698970004336019)
+  expect is_about(Magnitude(1.6e308).choose(Magnitude(8e307)).value, 1, 4.81647993062369912e307)
+}
+
+test "choosing none, one, all or too many is exact at every size" {
+  for n in amounts() {
+    expect n.choose(zero) == Outcome { value: one } and n.choose(n) == Outcome { value: one }
+    expect n.choose(one) == Outcome { value: n }
+    for k in amounts().filter(k => k > n) { expect n.choose(k) == Outcome { value: zero } }
+  }
+
+  expect choose(6, 5) == zero and choose(0, 0) == one
+}
+
+test "a negative or a fraction is refused, whatever the other operand is" {
+  bad = each(whole(-1), Magnitude(2.5), ten_to(-400.0), ten_to(400.0).negated())
+  for other in amounts() + [bad] {
+    expect bad.choose(other) fails :invalid_amount
+    expect other.choose(bad) fails :invalid_amount
+  }
+
+  expect "{Problem.invalid_amount}".contains("things to choose, arrange or split")
+}
+
+test "a count fails only if it has too many layers" {
+  expect largest().choose(Magnitude.tower(Int.max_value(), 400.0)) fails :too_many_layers
+  expect largest().choose(Magnitude.tower(Int.max_value() - 1, 400.0)).value == largest()
+}
