@@ -1,8 +1,8 @@
 // Counting selections, arrangements and groupings.
 //
 // Dividing one rounded factorial by another loses the answer's digits. So a count is worked out in
-// integers while it's under 2^53, and after that by a form of Stirling's formula in which the
-// factorials have already cancelled.
+// integers while it's under 2^53, then in pairs of floats while it fits a float, and after that by
+// a form of Stirling's formula in which the factorials have already cancelled.
 
 part of magnitude
 
@@ -24,5 +24,10 @@ fn selections(n: Magnitude, k: Magnitude) -> Magnitude fails Problem {
 
   // Choosing k is choosing the others to leave out. Of two floats, the smaller side is exact.
   others = sum(n, k.negated())
-  stirling_count(max(k, others), [min(k, others)])
+  (few, many) = (min(k, others), max(k, others))
+  float_selections(n, few) else beyond_floats(stirling_count(many, [few]))
 }
+
+// Returns a count that's known to be beyond floats. Its rounded logarithm can fall just short of
+// the first layer, and then that layer's start is the nearest value.
+fn beyond_floats(rounded: Magnitude) -> Magnitude { max(rounded, stack(1, min_top)) }

@@ -1,4 +1,4 @@
-// Counts of any size, from their logarithms.
+// Counts beyond floats, from their logarithms.
 
 part of magnitude
 

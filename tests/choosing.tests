@@ -1,6 +1,8 @@
 import big { Integer }
 import magnitude { Magnitude, Outcome, Problem, one, zero }
-import ./samples { amounts, is_about, largest, ten_to, whole }
+import random
+import ./exact { binomial, divided, integer, is_count }
+import ./samples { amounts, any_amount, any_int, is_about, largest, rounds, ten_to, whole }
 
 fn choose(k: Int, n: Int) -> Magnitude { whole(n).choose(whole(k)).value }
 
@@ -28,18 +30,54 @@ test "large counts print as the ticket has them" {
   expect "{outcome.value}" == printed and outcome.negligible is none
 }
 
-test "counts under 2^53 agree with Pascal's triangle" {
+// Row 1030 is the first to go beyond floats.
+test "counts agree with Pascal's triangle" {
   var row: List<Integer> = [Integer.from_int(1)]
-  for n in 0..=100 {
-    for k, exact in row {
-      if exact.to_int() is some(count) and count < 1 << 53 {
-        expect choose(k, n).to_int() == count
-      } else {
-        expect choose(k, n) >= whole(1 << 53)
-      }
+  for n in 0..=1040 {
+    if n <= 120 or n % 50 == 0 or n >= 1028 {
+      for k, exact in row { expect is_count(choose(k, n), exact) }
     }
 
     row = List.filled_by(n + 2, k => if 0 < k <= n { row[k - 1].add(row[k]) } else { row[0] })
+  }
+}
+
+test "a few of very many keep their digits" (seed: Int) {
+  var rng = random.new(seed)
+  n = any_amount(edit rng, 1e308)
+  var exact = Integer.from_int(1)
+  for k in 1..=min(25, n.to_int() else 25) {
+    exact = divided(exact.mul(integer(n).sub_int(k - 1)), Integer.from_int(k))
+    expect is_count(n.choose(whole(k)).value, exact)
+    if exact.to_float() is none { break }
+  }
+}
+
+test "leaving out a few keeps its digits, even where n - 1 would be rounded" {
+  n = 1 << 60
+  expect choose(n - 128, n) == choose(128, n)
+  expect choose((1 << 53) - 1, 1 << 53) == whole(1 << 53)
+  expect choose(1 << 53, (1 << 53) + 2) == choose(2, (1 << 53) + 2)
+}
+
+test "a count stays a float right up to the largest one" {
+  (k, root) = each((2, 1.8961503816218352e154), (3, 1.025547082421949e103))
+  var n = F64.from_bits(root.bits() - 20), floats = 0
+  for _ in 0..40 {
+    count = Magnitude(n).choose(whole(k)).value
+    expect is_count(count, binomial(integer(Magnitude(n)), k))
+    if count.to_float() is not none { floats += 1 }
+    n = n.nextafter(F64.max_value())
+  }
+
+  expect 0 < floats < 40
+}
+
+test "under 2^53, choosing k is the same as choosing the others" (seed: Int) {
+  var rng = random.new(seed)
+  for _ in 0..rounds {
+    (k, others) = (any_int(edit rng), any_int(edit rng))
+    expect choose(k, k + others) == choose(others, k + others)
   }
 }
 

@@ -76,6 +76,14 @@ pub fn any_positive(edit rng: Rng) -> Magnitude {
   with_any_sign(edit rng, exponent).exp10().value
 }
 
+// Draws a whole number from 1 to `most`, with each count of digits about as likely.
+pub fn any_amount(edit rng: Rng, most: F64) -> Magnitude {
+  Magnitude(most.pow(rng.float()).floor())
+}
+
+// Draws a positive Int that's small enough for two of them to add up to under 2^53.
+pub fn any_int(edit rng: Rng) -> Int { rng.between(1, (1 << rng.between(1, 52)) - 1) }
+
 pub fn any_nonzero(edit rng: Rng) -> Magnitude {
   size = any_positive(edit rng)
   with_any_sign(edit rng, size)

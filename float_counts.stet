@@ -1,0 +1,61 @@
+// Counts that fit a float. Each function returns none for a larger count.
+//
+// A count can have a thousand factors, so it's carried with twice a float's digits, and only
+// rounded at the end.
+
+part of magnitude
+
+fn float_selections(n: Magnitude, k: Magnitude) -> Magnitude? {
+  if not n.is_plain() { return none }
+
+  half = try wide_half.times_binomial(Wide.of(n.key), try k.to_int())
+  half.doubled()
+}
+
+// The number high + low, where `high` is the nearest float to it.
+type Wide { high: F64, low: F64 }
+
+// The loops carry half of the count, so that one just under the largest float can't overflow on
+// its way there.
+const wide_half: Wide = Wide { high: 0.5, low: 0.0 }
+
+fn Wide.doubled(self) -> Magnitude? {
+  count = 2.0 * @high
+  if count.is_finite() { from_finite(count) } else { none }
+}
+
+// Multiplies by the ways to choose k of n things, where k is at most half of n. That overflows
+// within about 1,000 steps, however large k is.
+fn Wide.times_binomial(self, n: Wide, k: Int) -> Wide? {
+  var count = self
+  for chosen in 0..k {
+    count = try count.times(n.plus(-F64(chosen)).over(F64(chosen + 1)))
+  }
+
+  count
+}
+
+fn Wide.of(number: F64) -> Wide { Wide { high: number, low: 0.0 } }
+
+// Adds two floats exactly, where the first is at least as large in size.
+fn Wide.of_sum(large: F64, small: F64) -> Wide {
+  high = large + small
+  Wide { high, low: small - (high - large) }
+}
+
+// It's exact for the small whole numbers that are added here.
+fn Wide.plus(self, small: F64) -> Wide { Wide.of_sum(@high, @low + small) }
+
+// Returns none if the product overflows.
+fn Wide.times(self, other: Wide) -> Wide? {
+  high = @high * other.high
+  rounding = @high.mul_add(other.high, -high)
+  wide = Wide.of_sum(high, rounding + (@high * other.low + @low * other.high))
+  if wide.high.is_finite() { wide } else { none }
+}
+
+fn Wide.over(self, divisor: F64) -> Wide {
+  high = @high / divisor
+  remainder = high.mul_add(-divisor, @high) + @low
+  Wide.of_sum(high, remainder / divisor)
+}
