@@ -8,9 +8,29 @@ part of magnitude
 
 // Returns how many ways there are to choose k of self things, in no order. Both have to be whole,
 // and can't be negative.
+//
+// Only a count beyond floats names an operand. That's k, as `:right`, if the count is what a k of 1
+// would give. Otherwise it's self if the count is 10^k, although self is over ten times k.
 pub fn Magnitude.choose(self, k: Magnitude) -> Outcome fails Problem {
   if not (@is_amount() and k.is_amount()) { fail :invalid_amount }
-  Outcome { value: selections(self, k) }
+
+  value = selections(self, k)
+  Outcome { value, negligible: lost_in_count(self, k, value) }
+}
+
+// Returns how many ways there are to arrange k of self things in order. It takes the same operands
+// as `choose`, and names a lost one by the same rule.
+pub fn Magnitude.arrange(self, k: Magnitude) -> Outcome fails Problem {
+  if not (@is_amount() and k.is_amount()) { fail :invalid_amount }
+
+  value = arrangements(self, k)
+  Outcome { value, negligible: lost_in_count(self, k, value) }
+}
+
+fn lost_in_count(n: Magnitude, k: Magnitude, count: Magnitude) -> Operand? {
+  if count.is_plain() { return none }
+  if count == n and k > one { return :right }
+  if count.exponent() == k and n > product(ten, k) { :left } else { none }
 }
 
 // Whether there can be this many things.
@@ -26,6 +46,20 @@ fn selections(n: Magnitude, k: Magnitude) -> Magnitude fails Problem {
   others = sum(n, k.negated())
   (few, many) = (min(k, others), max(k, others))
   float_selections(n, few) else beyond_floats(stirling_count(many, [few]))
+}
+
+fn arrangements(n: Magnitude, k: Magnitude) -> Magnitude fails Problem {
+  if k > n { return zero }
+  if k == zero { return one }
+  if k == one { return n }
+  if exact_arrangements(n, k) is some(count) { return Magnitude.from_int(count) }
+  float_arrangements(n, k) else beyond_floats(huge_arrangements(n, k))
+}
+
+fn huge_arrangements(n: Magnitude, k: Magnitude) -> Magnitude fails Problem {
+  // With one thing left out, there's only one place for it, so this is the factorial too.
+  if sum(n, k.negated()) <= one { return n.factorial().value }
+  product(selections(n, k), k.factorial().value)
 }
 
 // Returns a count that's known to be beyond floats. Its rounded logarithm can fall just short of

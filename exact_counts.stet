@@ -21,3 +21,12 @@ fn exact_binomial(n: Int, k: Int) -> ExactCount? {
 
   count
 }
+
+fn exact_arrangements(n: Magnitude, k: Magnitude) -> ExactCount? {
+  require zero < k <= n
+
+  (things, places) = (try n.to_int(), try k.to_int())
+  var count: ExactCount = 1
+  for placed in 0..places { count = try ExactCount.of(i128(count) * (things - placed)) }
+  count
+}

@@ -12,6 +12,16 @@ fn float_selections(n: Magnitude, k: Magnitude) -> Magnitude? {
   half.doubled()
 }
 
+fn float_arrangements(n: Magnitude, k: Magnitude) -> Magnitude? {
+  if not n.is_plain() { return none }
+
+  // This overflows within 171 steps, however large k is.
+  places = try k.to_int()
+  var half = wide_half
+  for placed in 0..places { half = try half.times(Wide.of(n.key).plus(-F64(placed))) }
+  half.doubled()
+}
+
 // The number high + low, where `high` is the nearest float to it.
 type Wide { high: F64, low: F64 }
 

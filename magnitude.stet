@@ -58,7 +58,7 @@ fn is_top_at(height: Level, top: F64) -> Bool {
 pub data Parts { sign: Sign, is_reciprocal: Bool, layers: Layers, top: F64 }
 
 // The operands as they'd be written on paper. So x is on the left in `x - y`, `x^y` and `x!`, and
-// on the right in `10^x`.
+// on the right in `10^x`. In a count of k out of n things, n is on the left.
 pub type Operand = left | right
 
 // The result of an operation that can lose an operand. `negligible` names the operand that should

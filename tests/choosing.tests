@@ -112,3 +112,29 @@ test "a count fails only if it has too many layers" {
   expect largest().choose(Magnitude.tower(Int.max_value(), 400.0)) fails :too_many_layers
   expect largest().choose(Magnitude.tower(Int.max_value() - 1, 400.0)).value == largest()
 }
+
+test "k is named if the count is n" {
+  x = Magnitude.parse("10^10^1e400")
+  expect x.choose(one) == Outcome { value: x }
+  expect x.choose(whole(2)) == Outcome { value: x, negligible: :right }
+
+  // This count is both n and 10^k, and k comes first.
+  taller = x.exp10().value
+  expect taller.choose(x) == Outcome { value: taller, negligible: :right }
+}
+
+test "n is named if the count is 10^k" {
+  outcome = Magnitude.parse("10^10^1e400").choose(Magnitude.parse("10^1e500"))
+  expect outcome == Outcome { value: Magnitude.parse("10^10^1e500"), negligible: :left }
+}
+
+test "n is only named if it's over ten times k" {
+  // Here neighboring values differ tenfold, so k times a small factor is still k.
+  k = ten_to(8e15)
+  expect ten_to(8e15 + 1.0).choose(k) == Outcome { value: k.exp10().value }
+  expect ten_to(8e15 + 2.0).choose(k) == Outcome { value: k.exp10().value, negligible: :left }
+}
+
+test "a count that fits a float names nothing, though it's n" {
+  expect whole(100).choose(whole(99)) == Outcome { value: whole(100) }
+}
