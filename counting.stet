@@ -6,6 +6,9 @@
 
 part of magnitude
 
+// The result of a split.
+pub data SplitOutcome { value: Magnitude }
+
 // Returns how many ways there are to choose k of self things, in no order. Both have to be whole,
 // and can't be negative.
 //
@@ -25,6 +28,16 @@ pub fn Magnitude.arrange(self, k: Magnitude) -> Outcome fails Problem {
 
   value = arrangements(self, k)
   Outcome { value, negligible: lost_in_count(self, k, value) }
+}
+
+// Returns how many ways there are to split things into labelled groups of these sizes, which have
+// to be whole, and can't be negative.
+pub fn Magnitude.split(groups: [Magnitude]) -> SplitOutcome fails Problem {
+  if not groups.all(size => size.is_amount()) { fail :invalid_amount }
+
+  // Sorting keeps the order of the groups from changing how the count is rounded.
+  sizes = groups.filter(size => size != zero).sorted()
+  SplitOutcome { value: groupings(sizes) }
 }
 
 fn lost_in_count(n: Magnitude, k: Magnitude, count: Magnitude) -> Operand? {
@@ -60,6 +73,23 @@ fn huge_arrangements(n: Magnitude, k: Magnitude) -> Magnitude fails Problem {
   // With one thing left out, there's only one place for it, so this is the factorial too.
   if sum(n, k.negated()) <= one { return n.factorial().value }
   product(selections(n, k), k.factorial().value)
+}
+
+// The sizes are in rising order, and none is 0.
+fn groupings(sizes: [Magnitude]) -> Magnitude fails Problem {
+  if sizes.size < 2 { return one }
+  if exact_groupings(sizes) is some(count) { return Magnitude.from_int(count) }
+
+  (biggest, others) = (sizes[sizes.size - 1], sizes[..sizes.size - 1])
+  float_groupings(biggest, others) else beyond_floats(huge_groupings(biggest, others))
+}
+
+fn huge_groupings(biggest: Magnitude, others: [Magnitude]) -> Magnitude fails Problem {
+  if others.any(size => size != one) { return stirling_count(biggest, others) }
+
+  // Filling groups of 1 is arranging that many things, so it has to be rounded in the same way.
+  k = Magnitude.from_int(others.size)
+  huge_arrangements(sum(biggest, k), k)
 }
 
 // Returns a count that's known to be beyond floats. Its rounded logarithm can fall just short of

@@ -30,3 +30,16 @@ fn exact_arrangements(n: Magnitude, k: Magnitude) -> ExactCount? {
   for placed in 0..places { count = try ExactCount.of(i128(count) * (things - placed)) }
   count
 }
+
+// Each group is chosen from itself and those before it.
+fn exact_groupings(sizes: [Magnitude]) -> ExactCount? {
+  var count: ExactCount = 1
+  var total: ExactCount = 0
+  for size in sizes {
+    k = try size.to_int()
+    total = try ExactCount.of(total + k)  // With two groups, the count is at least their total.
+    count = try ExactCount.of(i128(count) * try exact_binomial(total, k))
+  }
+
+  count
+}

@@ -22,6 +22,19 @@ fn float_arrangements(n: Magnitude, k: Magnitude) -> Magnitude? {
   half.doubled()
 }
 
+fn float_groupings(biggest: Magnitude, others: [Magnitude]) -> Magnitude? {
+  if not biggest.is_plain() { return none }
+
+  var half = wide_half, total = Wide.of(biggest.key)
+  for size in others {
+    k = try size.to_int()
+    total = total.plus(F64(k))
+    half = try half.times_binomial(total, k)
+  }
+
+  half.doubled()
+}
+
 // The number high + low, where `high` is the nearest float to it.
 type Wide { high: F64, low: F64 }
 
