@@ -6,8 +6,9 @@
 
 part of magnitude
 
-// The result of a split.
-pub data SplitOutcome { value: Magnitude }
+// The result of a split. `negligible` is the position of a group that should have changed the count
+// and didn't. It counts from 0 in the list as given, empty groups and all.
+pub data SplitOutcome { value: Magnitude, negligible: Size? = none }
 
 // Returns how many ways there are to choose k of self things, in no order. Both have to be whole,
 // and can't be negative.
@@ -32,12 +33,33 @@ pub fn Magnitude.arrange(self, k: Magnitude) -> Outcome fails Problem {
 
 // Returns how many ways there are to split things into labelled groups of these sizes, which have
 // to be whole, and can't be negative.
+//
+// Only a count beyond floats names a group. That's the smallest that isn't empty (the last, of
+// equal ones) if the count would be the same with none or just 1 in it. Otherwise it's the largest,
+// if `choose` would name that as n, with the sum of the rest as k.
 pub fn Magnitude.split(groups: [Magnitude]) -> SplitOutcome fails Problem {
   if not groups.all(size => size.is_amount()) { fail :invalid_amount }
 
   // Sorting keeps the order of the groups from changing how the count is rounded.
   sizes = groups.filter(size => size != zero).sorted()
-  SplitOutcome { value: groupings(sizes) }
+  value = groupings(sizes)
+  lost = lost_size(sizes, value) else return SplitOutcome { value }
+  SplitOutcome { value, negligible: groups.find_last(lost) }
+}
+
+// Returns the size of the group to name. The sizes are in rising order, and none is 0.
+fn lost_size(sizes: [Magnitude], count: Magnitude) -> Magnitude? fails Problem {
+  if count.is_plain() { return none }
+
+  (smallest, larger) = (sizes[0], sizes[1..])
+  if groupings(larger) == count { return smallest }
+  if smallest > one and groupings([one] + larger) == count { return smallest }
+
+  var rest = zero
+  for size in sizes[..sizes.size - 1] { rest = sum(rest, size) }
+
+  biggest = sizes[sizes.size - 1]
+  if lost_in_count(biggest, rest, count) == :left { biggest } else { none }
 }
 
 fn lost_in_count(n: Magnitude, k: Magnitude, count: Magnitude) -> Operand? {

@@ -117,3 +117,75 @@ test "a negative or a fraction is refused, whatever the other groups are" {
 test "a count with too many layers fails" {
   expect Magnitude.split([largest(), one, largest()]) fails :too_many_layers
 }
+
+const x = "10^10^1e400"
+
+test "the smallest group is named if the count is the same without it" {
+  outcome = split_parsed(["1e30", "1", "1e30"])
+  expect "{outcome.value}" == "10^6.0206e29" and outcome.negligible == 1
+}
+
+test "it's named too if the count is the same with just 1 in it, unless that's what it holds" {
+  expect split_parsed(["2", x]) == SplitOutcome { value: Magnitude.parse(x), negligible: 0 }
+  expect split_parsed(["1", x]) == SplitOutcome { value: Magnitude.parse(x) }
+}
+
+test "the last of equal groups is named, by a position that counts the empty ones" {
+  expect split_parsed(["0", "3", "1e30", "0", "3", "1e30", "0"]).negligible == 4
+  expect split_parsed(["1", x, "1"]).negligible == 2
+}
+
+test "the largest group is named if the count is ten to the sum of the rest" {
+  count = Magnitude.parse("10^10^1e500")
+  expect split_parsed(["10^1e500", x]) == SplitOutcome { value: count, negligible: 1 }
+  expect split_parsed([x, "0", "10^1e500"]) == SplitOutcome { value: count, negligible: 0 }
+}
+
+test "the smallest group comes before the largest" {
+  expect split_parsed([x, "10^1e500", "7"]).negligible == 2
+  expect split_parsed(["10^1e500", "10^1e500", x]).negligible == 1
+}
+
+test "the largest group isn't named unless it's over ten times the rest" {
+  // Here neighboring values differ tenfold, so k times a small factor is still k.
+  k = ten_to(8e15)
+  count = k.exp10().value
+  expect Magnitude.split([k, ten_to(8e15 + each(0.0, 1.0))]) == SplitOutcome { value: count }
+  expect Magnitude.split([k, ten_to(8e15 + 2.0)]) == SplitOutcome { value: count, negligible: 1 }
+}
+
+test "groups that all count aren't named" {
+  expect split_parsed(["1e30", "2"]).negligible is none
+  expect split_parsed(["1000", "1", "1000"]).negligible is none
+  expect split_parsed(["1e400", "1e400", "1e399"]).negligible is none
+}
+
+// The ticket's rule, by the calls that a user has.
+fn group_to_name(groups: [Magnitude]) -> Int? {
+  count = Magnitude.split(groups).value
+  if count.to_float() is not none { return none }
+
+  var smallest = groups.find_where(size => size != zero) else panic("two groups aren't empty")
+  for at, size in groups {
+    if size != zero and size <= groups[smallest] { smallest = at }
+  }
+
+  for fewer in [zero, one] {
+    changed = List.filled_by(groups.size, at => if at == smallest { fewer } else { groups[at] })
+    if fewer < groups[smallest] and Magnitude.split(changed).value == count { return smallest }
+  }
+
+  var rest = groups.sorted(), k = zero
+  n = rest.pop() else panic("there are groups")
+  for size in rest { k = k.add(size).value }
+  names_n = not (count == n and k > one) and count == k.exp10().value and n > k.mul(whole(10)).value
+  if names_n { groups.find(n) } else { none }
+}
+
+test "any groups are named by the rule" (seed: Int) {
+  var rng = random.new(seed)
+  for _ in 0..rounds {
+    groups = any_groups(edit rng)
+    expect Magnitude.split(groups).negligible == group_to_name(groups)
+  }
+}
