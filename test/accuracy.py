@@ -7,6 +7,7 @@ An answer's error is measured in its top float, in units of 2^-52 of that float.
 floats count as exact. One that's beyond floats is only known to its top's last digit, so that top
 may be moved by as many units too, which matters where the answer comes back down to a lower layer.
 """
+import contextlib
 import decimal
 import itertools
 import math
@@ -348,11 +349,17 @@ def wrong_printings(calculator, rng, count):
             yield f"{value.text()} was printed to {digits} digits as {text}"
 
 
-def main(seed=1, count=3000):
+@contextlib.contextmanager
+def built_calculator():
     with tempfile.TemporaryDirectory() as folder:
         calculator = f"{folder}/calculator"
         build = ["stet", "build", "tests/calculator/main.stet", "--dev", "-o", calculator]
         subprocess.run(build, check=True)
+        yield calculator
+
+
+def main(seed=1, count=3000):
+    with built_calculator() as calculator:
         wrong = []
         for name in OPERATIONS:
             wrong += wrong_answers(calculator, name, random.Random(f"{seed} {name}"), count)

@@ -17,6 +17,9 @@ fn calculate(operation: Str, operands: [Magnitude]) -> Magnitude {
     ("log10", [a]) => a.log10()
     ("factorial", [a]) => a.factorial().value
     ("sum", [first, ratio, count]) => Series { first, ratio }.sum(count).value
+    ("choose", [n, k]) => n.choose(k).value
+    ("arrange", [n, k]) => n.arrange(k).value
+    ("split", groups) => Magnitude.split(groups).value
     else => panic("the script only asks for those")
   }
 }
