@@ -63,6 +63,11 @@ fn checked_factor(factor: F64) -> F64 {
   assumption_failed("a smaller value can't cancel a larger one, or more than double it")
 }
 
+fn stirling_term(term: F64) -> Magnitude {
+  if term.is_finite() { return from_finite(term) }
+  assumption_failed("the floats in Stirling's formula are finite")
+}
+
 // The fewest digits that identify a positive float, and the power of ten to multiply them by.
 fn float_digits(size: F64) -> (Int, Int) {
   claim 0 < result.0 < 100_000_000_000_000_000 and -400 <= result.1 <= 400

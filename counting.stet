@@ -16,6 +16,10 @@ pub data SplitOutcome { value: Magnitude, negligible: Size? = none }
 // Only a count beyond floats names an operand. That's k, as `:right`, if the count is what a k of 1
 // would give. Otherwise it's self if the count is 10^k, although self is over ten times k.
 pub fn Magnitude.choose(self, k: Magnitude) -> Outcome fails Problem {
+  claim never panics except [assumption_failed]
+  claim (fails :invalid_amount) == not (is_natural(self) and is_natural(k))
+  claim if fails { fails :invalid_amount | :too_many_layers }
+
   if not (@is_amount() and k.is_amount()) { fail :invalid_amount }
 
   value = selections(self, k)
@@ -25,6 +29,10 @@ pub fn Magnitude.choose(self, k: Magnitude) -> Outcome fails Problem {
 // Returns how many ways there are to arrange k of self things in order. It takes the same operands
 // as `choose`, and names a lost one by the same rule.
 pub fn Magnitude.arrange(self, k: Magnitude) -> Outcome fails Problem {
+  claim never panics except [assumption_failed]
+  claim (fails :invalid_amount) == not (is_natural(self) and is_natural(k))
+  claim if fails { fails :invalid_amount | :too_many_layers }
+
   if not (@is_amount() and k.is_amount()) { fail :invalid_amount }
 
   value = arrangements(self, k)
@@ -38,6 +46,10 @@ pub fn Magnitude.arrange(self, k: Magnitude) -> Outcome fails Problem {
 // equal ones) if the count would be the same with none or just 1 in it. Otherwise it's the largest,
 // if `choose` would name that as n, with the sum of the rest as k.
 pub fn Magnitude.split(groups: [Magnitude]) -> SplitOutcome fails Problem {
+  claim never panics except [assumption_failed]
+  claim (fails :invalid_amount) == any size in groups { not is_natural(size) }
+  claim if fails { fails :invalid_amount | :too_many_layers }
+
   if not groups.all(size => size.is_amount()) { fail :invalid_amount }
 
   // Sorting keeps the order of the groups from changing how the count is rounded.
@@ -47,8 +59,12 @@ pub fn Magnitude.split(groups: [Magnitude]) -> SplitOutcome fails Problem {
   SplitOutcome { value, negligible: groups.find_last(lost) }
 }
 
-// Returns the size of the group to name. The sizes are in rising order, and none is 0.
+// Returns the size of the group to name. The sizes are in rising order.
 fn lost_size(sizes: [Magnitude], count: Magnitude) -> Magnitude? fails Problem {
+  proved require are_sizes(sizes), sizes.size >= 2 or count == one
+
+  claim if fails { fails :too_many_layers }
+
   if count.is_plain() { return none }
 
   (smallest, larger) = (sizes[0], sizes[1..])
@@ -68,10 +84,20 @@ fn lost_in_count(n: Magnitude, k: Magnitude, count: Magnitude) -> Operand? {
   if count.exponent() == k and n > product(ten, k) { :left } else { none }
 }
 
+spec fn is_natural(value: Magnitude) -> Bool { value >= zero and value.is_whole() }
+
 // Whether there can be this many things.
 fn Magnitude.is_amount(self) -> Bool { @sign >= 0 and @is_whole() }
 
+spec fn are_sizes(sizes: [Magnitude]) -> Bool {
+  every size in sizes { size > zero and size.is_whole() }
+}
+
 fn selections(n: Magnitude, k: Magnitude) -> Magnitude fails Problem {
+  require k >= zero
+
+  claim if fails { fails :too_many_layers }
+
   if k > n { return zero }
   if k == zero or k == n { return one }
   if k == one { return n }
@@ -84,6 +110,10 @@ fn selections(n: Magnitude, k: Magnitude) -> Magnitude fails Problem {
 }
 
 fn arrangements(n: Magnitude, k: Magnitude) -> Magnitude fails Problem {
+  require k >= zero
+
+  claim if fails { fails :too_many_layers }
+
   if k > n { return zero }
   if k == zero { return one }
   if k == one { return n }
@@ -92,13 +122,21 @@ fn arrangements(n: Magnitude, k: Magnitude) -> Magnitude fails Problem {
 }
 
 fn huge_arrangements(n: Magnitude, k: Magnitude) -> Magnitude fails Problem {
+  require n >= zero, k >= zero
+
+  claim if fails { fails :too_many_layers }
+
   // With one thing left out, there's only one place for it, so this is the factorial too.
   if sum(n, k.negated()) <= one { return n.factorial().value }
   product(selections(n, k), k.factorial().value)
 }
 
-// The sizes are in rising order, and none is 0.
+// The sizes are in rising order.
 fn groupings(sizes: [Magnitude]) -> Magnitude fails Problem {
+  proved require are_sizes(sizes)
+
+  claim if fails { fails :too_many_layers }
+
   if sizes.size < 2 { return one }
   if exact_groupings(sizes) is some(count) { return Magnitude.from_int(count) }
 
@@ -107,6 +145,10 @@ fn groupings(sizes: [Magnitude]) -> Magnitude fails Problem {
 }
 
 fn huge_groupings(biggest: Magnitude, others: [Magnitude]) -> Magnitude fails Problem {
+  proved require biggest > zero, are_sizes(others)
+
+  claim if fails { fails :too_many_layers }
+
   if others.any(size => size != one) { return stirling_count(biggest, others) }
 
   // Filling groups of 1 is arranging that many things, so it has to be rounded in the same way.

@@ -33,6 +33,8 @@ fn exact_arrangements(n: Magnitude, k: Magnitude) -> ExactCount? {
 
 // Each group is chosen from itself and those before it.
 fn exact_groupings(sizes: [Magnitude]) -> ExactCount? {
+  proved require are_sizes(sizes)
+
   var count: ExactCount = 1
   var total: ExactCount = 0
   for size in sizes {

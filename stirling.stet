@@ -15,13 +15,17 @@ const min_stirling_size = 20.0
 // to the count's logarithm. Those are all positive, so no digits cancel. The total of all the
 // groups, which could be rounded or overflow, is only needed for a small correction.
 fn stirling_count(biggest: Magnitude, others: [Magnitude]) -> Magnitude fails Problem {
+  proved require biggest != zero, every size in others { size != zero }
+
+  claim if fails { fails :too_many_layers }
+
   // A share that's too small for a float is too small to matter.
   var r = 0.0
   for size in others { r += quotient(size, biggest).to_float() else 0.0 }
 
   growth = r.log1p()
-  shared_part = from_finite((growth + if r == 0.0 { 1.0 } else { growth / r }) * log10_e)
-  total = product(biggest, from_finite(1.0 + r))
+  shared_part = stirling_term((growth + if r == 0.0 { 1.0 } else { growth / r }) * log10_e)
+  total = product(biggest, stirling_term(1.0 + r))
 
   var log = zero, correction = stirling_remainder(total) - stirling_remainder(biggest)
   for size in others {
@@ -29,7 +33,7 @@ fn stirling_count(biggest: Magnitude, others: [Magnitude]) -> Magnitude fails Pr
     correction -= stirling_remainder(size)
   }
 
-  sum(log, from_finite(correction * log10_e)).exp10().value
+  sum(log, stirling_term(correction * log10_e)).exp10().value
 }
 
 // Returns ln(n!) - (n ln n - n). Beyond floats it's left out, since it's either lost beside the
