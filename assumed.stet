@@ -63,6 +63,13 @@ fn checked_factor(factor: F64) -> F64 {
   assumption_failed("a smaller value can't cancel a larger one, or more than double it")
 }
 
+fn checked_float_count(count: F64) -> F64 {
+  claim result == count and count >= max_exact
+
+  if count >= max_exact { return count }
+  assumption_failed("a count of 2^53 or more isn't rounded to less")
+}
+
 fn stirling_term(term: F64) -> Magnitude {
   if term.is_finite() { return from_finite(term) }
   assumption_failed("the floats in Stirling's formula are finite")

@@ -19,6 +19,11 @@ pub fn Magnitude.choose(self, k: Magnitude) -> Outcome fails Problem {
   claim never panics except [assumption_failed]
   claim (fails :invalid_amount) == not (is_natural(self) and is_natural(k))
   claim if fails { fails :invalid_amount | :too_many_layers }
+  claim if succeeds {
+    result.value.is_whole() and is_selections(result.value, self, k)
+  }
+
+  claim if is_natural(self) and k == one { succeeds and result.value == self }
 
   if not (@is_amount() and k.is_amount()) { fail :invalid_amount }
 
@@ -32,6 +37,11 @@ pub fn Magnitude.arrange(self, k: Magnitude) -> Outcome fails Problem {
   claim never panics except [assumption_failed]
   claim (fails :invalid_amount) == not (is_natural(self) and is_natural(k))
   claim if fails { fails :invalid_amount | :too_many_layers }
+  claim if succeeds {
+    result.value.is_whole() and is_arrangements(result.value, self, k)
+  }
+
+  claim if is_natural(self) and k == one { succeeds and result.value == self }
 
   if not (@is_amount() and k.is_amount()) { fail :invalid_amount }
 
@@ -97,6 +107,11 @@ fn selections(n: Magnitude, k: Magnitude) -> Magnitude fails Problem {
   require k >= zero
 
   claim if fails { fails :too_many_layers }
+  claim if succeeds and is_natural(n) and is_natural(k) { is_selections(result, n, k) }
+
+  prove if n.to_int() is some(a) and a >= 0 {
+    true_selections(a, 0) == 1 and true_selections(a, a) == 1 and true_selections(a, 1) == a
+  }
 
   if k > n { return zero }
   if k == zero or k == n { return one }
@@ -113,6 +128,11 @@ fn arrangements(n: Magnitude, k: Magnitude) -> Magnitude fails Problem {
   require k >= zero
 
   claim if fails { fails :too_many_layers }
+  claim if succeeds and is_natural(n) and is_natural(k) { is_arrangements(result, n, k) }
+
+  prove if n.to_int() is some(a) and a >= 0 {
+    true_arrangements(a, 0) == 1 and true_arrangements(a, 1) == a
+  }
 
   if k > n { return zero }
   if k == zero { return one }

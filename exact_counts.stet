@@ -14,8 +14,18 @@ fn exact_selections(n: Magnitude, k: Magnitude) -> ExactCount? {
 fn exact_binomial(n: Int, k: Int) -> ExactCount? {
   require 0 <= k <= n
 
+  claim is_exact_or_none(result, true_selections(n, k))
+
+  few = min(k, n - k)
+  proof selections_are_pascals(n, few)
+
   var count: ExactCount = 1
-  for chosen in 0..min(k, n - k) {
+  for chosen in 0..few {
+    invariant count == pascal(n, chosen)
+
+    proof pascal_step(n, chosen)
+    proof pascal_rises(n, chosen + 1, few)
+    prove count * (n - chosen) / (chosen + 1) == pascal(n, chosen + 1)
     count = try ExactCount.of(i128(count) * (n - chosen) / (chosen + 1))
   }
 
@@ -25,9 +35,24 @@ fn exact_binomial(n: Int, k: Int) -> ExactCount? {
 fn exact_arrangements(n: Magnitude, k: Magnitude) -> ExactCount? {
   require zero < k <= n
 
-  (things, places) = (try n.to_int(), try k.to_int())
+  exact_falling(try n.to_int(), try k.to_int())
+}
+
+fn exact_falling(n: Int, k: Int) -> ExactCount? {
+  require 0 <= k <= n
+
+  claim is_exact_or_none(result, true_arrangements(n, k))
+
+  proof arrangements_are_falling(n, k)
+
   var count: ExactCount = 1
-  for placed in 0..places { count = try ExactCount.of(i128(count) * (things - placed)) }
+  for placed in 0..k {
+    invariant count == falling(n, placed)
+
+    proof falling_rises(n, placed + 1, k)
+    count = try ExactCount.of(i128(count) * (n - placed))
+  }
+
   count
 }
 

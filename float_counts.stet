@@ -1,4 +1,4 @@
-// Counts that fit a float. Each function returns none for a larger count.
+// Counts of 2^53 or more that fit a float. Each function returns none for a larger count.
 //
 // A count can have a thousand factors, so it's carried with twice a float's digits, and only
 // rounded at the end.
@@ -6,6 +6,8 @@
 part of magnitude
 
 fn float_selections(n: Magnitude, k: Magnitude) -> Magnitude? {
+  claim if result is some(count) { is_past_exact(count) }
+
   if not n.is_plain() { return none }
 
   half = try wide_half.times_binomial(Wide.of(n.key), try k.to_int())
@@ -13,6 +15,8 @@ fn float_selections(n: Magnitude, k: Magnitude) -> Magnitude? {
 }
 
 fn float_arrangements(n: Magnitude, k: Magnitude) -> Magnitude? {
+  claim if result is some(count) { is_past_exact(count) }
+
   if not n.is_plain() { return none }
 
   // This overflows within 171 steps, however large k is.
@@ -23,6 +27,8 @@ fn float_arrangements(n: Magnitude, k: Magnitude) -> Magnitude? {
 }
 
 fn float_groupings(biggest: Magnitude, others: [Magnitude]) -> Magnitude? {
+  claim if result is some(count) { is_past_exact(count) }
+
   if not biggest.is_plain() { return none }
 
   var half = wide_half, total = Wide.of(biggest.key)
@@ -44,7 +50,7 @@ const wide_half: Wide = Wide { high: 0.5, low: 0.0 }
 
 fn Wide.doubled(self) -> Magnitude? {
   count = 2.0 * @high
-  if count.is_finite() { from_finite(count) } else { none }
+  if count.is_finite() { stack(0, checked_float_count(count)) } else { none }
 }
 
 // Multiplies by the ways to choose k of n things, where k is at most half of n. That overflows
