@@ -59,11 +59,15 @@ pub fn Magnitude.split(groups: [Magnitude]) -> SplitOutcome fails Problem {
   claim never panics except [assumption_failed]
   claim (fails :invalid_amount) == any size in groups { not is_natural(size) }
   claim if fails { fails :invalid_amount | :too_many_layers }
+  claim if succeeds {
+    result.value.is_whole() and is_groupings(result.value, groups)
+  }
 
   if not groups.all(size => size.is_amount()) { fail :invalid_amount }
 
   // Sorting keeps the order of the groups from changing how the count is rounded.
   sizes = groups.filter(size => size != zero).sorted()
+  proof sorted_sizes_count_the_same(groups, sizes)
   value = groupings(sizes)
   lost = lost_size(sizes, value) else return SplitOutcome { value }
   SplitOutcome { value, negligible: groups.find_last(lost) }
@@ -156,7 +160,10 @@ fn groupings(sizes: [Magnitude]) -> Magnitude fails Problem {
   proved require are_sizes(sizes)
 
   claim if fails { fails :too_many_layers }
+  claim if succeeds { is_groupings(result, sizes) }
 
+  proof groupings_are_chained(sizes)
+  prove sizes.count(size => size != zero) == sizes.size
   if sizes.size < 2 { return one }
   if exact_groupings(sizes) is some(count) { return Magnitude.from_int(count) }
 

@@ -60,10 +60,25 @@ fn exact_falling(n: Int, k: Int) -> ExactCount? {
 fn exact_groupings(sizes: [Magnitude]) -> ExactCount? {
   proved require are_sizes(sizes)
 
+  claim if are_under_exact(sizes) {
+    is_exact_or_none(result, true_groupings(sizes))
+  } else {
+    result is none
+  }
+
+  proof groupings_are_chained(sizes)
+
   var count: ExactCount = 1
   var total: ExactCount = 0
-  for size in sizes {
+  for at, size in sizes {
+    invariant count == chained(sizes[..at]) and total == true_total(sizes[..at])
+    invariant are_under_exact(sizes[..at]) and (total > 0) == (at > 0)
+
     k = try size.to_int()
+    proof chained_rises(sizes, at + 1)
+    proof pascal_is_at_least_n(total + k, k)
+    proof selections_are_pascals(total + k, k)
+    prove chained(sizes[..at + 1]) == count * pascal(total + k, k)
     total = try ExactCount.of(total + k)  // With two groups, the count is at least their total.
     count = try ExactCount.of(i128(count) * try exact_binomial(total, k))
   }

@@ -147,3 +147,130 @@ spec fn is_arrangements(value: Magnitude, n: Magnitude, k: Magnitude) -> Bool {
 
   if k > n { value == zero } else if zero < k <= n { is_past_exact(value) } else { value == one }
 }
+
+// The size of a group that's under 2^53.
+spec fn true_size(size: Magnitude) -> Int { size.to_int() else 0 }
+
+spec fn true_total(groups: [Magnitude]) -> Int { groups.sum(size => true_size(size)) }
+
+spec fn factorials_product(groups: [Magnitude]) -> Int {
+  claim result >= 1
+
+  last = groups.last() else return 1
+  factorials_product(groups[..groups.size - 1]) * true_factorial(true_size(last))
+}
+
+spec fn true_groupings(groups: [Magnitude]) -> Int {
+  opaque
+
+  true_factorial(true_total(groups)) / factorials_product(groups)
+}
+
+spec fn are_under_exact(groups: [Magnitude]) -> Bool {
+  every size in groups { size.to_int() is not none }
+}
+
+spec fn is_groupings(value: Magnitude, groups: [Magnitude]) -> Bool {
+  if are_under_exact(groups) { return is_true_count(value, true_groupings(groups)) }
+  if groups.count(size => size != zero) >= 2 { is_past_exact(value) } else { value == one }
+}
+
+// The ways to choose each group from itself and those before it.
+spec fn chained(sizes: [Magnitude]) -> Int {
+  claim result >= 1
+
+  last = sizes.last() else return 1
+  chained(sizes[..sizes.size - 1]) * pascal(true_total(sizes), true_size(last))
+}
+
+proof fn chained_divides_factorials(sizes: [Magnitude]) {
+  require are_sizes(sizes)
+
+  claim true_total(sizes) >= 0
+  claim chained(sizes) * factorials_product(sizes) == true_factorial(true_total(sizes))
+
+  if sizes.last() is some(last) {
+    before = sizes[..sizes.size - 1]
+    chained_divides_factorials(before)
+    prove true_total(sizes) == true_total(before) + true_size(last)
+    pascal_divides_factorials(true_total(sizes), true_size(last))
+  }
+}
+
+proof fn groupings_are_chained(sizes: [Magnitude]) {
+  require are_sizes(sizes)
+
+  claim true_groupings(sizes) == chained(sizes)
+
+  chained_divides_factorials(sizes)
+}
+
+proof fn chained_rises(sizes: [Magnitude], count: Int) {
+  require 0 <= count <= sizes.size
+
+  claim chained(sizes[..count]) <= chained(sizes)
+
+  if count < sizes.size {
+    chained_rises(sizes[..sizes.size - 1], count)
+    prove identical(sizes[..sizes.size - 1][..count], sizes[..count])
+  }
+}
+
+proof fn pascal_is_at_least_n(n: Int, k: Int) {
+  claim if 0 < k < n { pascal(n, k) >= n }
+
+  if 0 < k < n {
+    pascal_is_at_least_n(n - 1, k - 1)
+    pascal_is_at_least_n(n - 1, k)
+  }
+}
+
+proof fn product_without(groups: [Magnitude], at: Int) {
+  require 0 <= at < groups.size
+
+  claim factorials_product(groups)
+    == factorials_product(groups.without(at)) * true_factorial(true_size(groups[at]))
+
+  before = groups[..groups.size - 1]
+  if at < groups.size - 1 {
+    product_without(before, at)
+    prove identical(groups.without(at)[..groups.size - 2], before.without(at))
+  } else {
+    prove identical(groups.without(at), before)
+  }
+}
+
+proof fn product_ignores_order(a: [Magnitude], b: [Magnitude]) {
+  require is_permutation(a, b)
+
+  claim factorials_product(a) == factorials_product(b)
+  decreases a.size
+
+  permutation_size(a, b)
+  if a.last() is some(last) {
+    at = b.find_where(size => identical(size, last)) else -1
+    prove at >= 0
+    product_without(b, at)
+    product_ignores_order(a[..a.size - 1], b.without(at))
+  }
+}
+
+proof fn product_ignores_empty_groups(groups: [Magnitude]) {
+  claim factorials_product(groups.filter(size => size != zero)) == factorials_product(groups)
+
+  if groups.size > 0 { product_ignores_empty_groups(groups[..groups.size - 1]) }
+}
+
+proof fn sorted_sizes_count_the_same(groups: [Magnitude], sizes: [Magnitude]) {
+  require is_permutation(sizes, groups.filter(size => size != zero))
+
+  claim true_groupings(sizes) == true_groupings(groups)
+  claim are_under_exact(sizes) == are_under_exact(groups)
+  claim sizes.count(size => size != zero) == groups.count(size => size != zero)
+
+  filled = groups.filter(size => size != zero)
+  product_ignores_order(sizes, filled)
+  product_ignores_empty_groups(groups)
+  prove true_total(filled) == true_total(groups)
+  prove true_total(sizes) == true_total(filled)
+}
