@@ -24,6 +24,7 @@ pub fn Magnitude.choose(self, k: Magnitude) -> Outcome fails Problem {
   }
 
   claim if is_natural(self) and k == one { succeeds and result.value == self }
+  claim if succeeds { result.negligible == operand_to_name(self, k, result.value) }
 
   if not (@is_amount() and k.is_amount()) { fail :invalid_amount }
 
@@ -42,6 +43,7 @@ pub fn Magnitude.arrange(self, k: Magnitude) -> Outcome fails Problem {
   }
 
   claim if is_natural(self) and k == one { succeeds and result.value == self }
+  claim if succeeds { result.negligible == operand_to_name(self, k, result.value) }
 
   if not (@is_amount() and k.is_amount()) { fail :invalid_amount }
 
@@ -63,6 +65,13 @@ pub fn Magnitude.split(groups: [Magnitude]) -> SplitOutcome fails Problem {
     result.value.is_whole() and is_groupings(result.value, groups)
   }
 
+  claim if succeeds and result.negligible is some(at) {
+    result.value.parts().layers > 0
+      and at < groups.size
+      and is_smallest_or_largest(groups[at], groups)
+      and every later in at + 1..groups.size { groups[later] != groups[at] }
+  }
+
   if not groups.all(size => size.is_amount()) { fail :invalid_amount }
 
   // Sorting keeps the order of the groups from changing how the count is rounded.
@@ -73,11 +82,19 @@ pub fn Magnitude.split(groups: [Magnitude]) -> SplitOutcome fails Problem {
   SplitOutcome { value, negligible: groups.find_last(lost) }
 }
 
+spec fn is_smallest_or_largest(named: Magnitude, groups: [Magnitude]) -> Bool {
+  is_smallest = every size in groups { size == zero or size >= named }
+  named > zero and (is_smallest or every size in groups { size <= named })
+}
+
 // Returns the size of the group to name. The sizes are in rising order.
 fn lost_size(sizes: [Magnitude], count: Magnitude) -> Magnitude? fails Problem {
   proved require are_sizes(sizes), sizes.size >= 2 or count == one
 
   claim if fails { fails :too_many_layers }
+  claim if succeeds and result is some(size) {
+    not count.is_plain() and (size == sizes[0] or size == sizes[sizes.size - 1])
+  }
 
   if count.is_plain() { return none }
 
@@ -90,6 +107,13 @@ fn lost_size(sizes: [Magnitude], count: Magnitude) -> Magnitude? fails Problem {
 
   biggest = sizes[sizes.size - 1]
   if lost_in_count(biggest, rest, count) == :left { biggest } else { none }
+}
+
+spec fn operand_to_name(n: Magnitude, k: Magnitude, count: Magnitude) -> Operand? {
+  if count.parts().layers == 0 { return none }
+
+  is_n_lost = count.exponent() == k and n > product(ten, k)
+  lost_operand(is_n_lost, is_right_lost: count == n and k > one)
 }
 
 fn lost_in_count(n: Magnitude, k: Magnitude, count: Magnitude) -> Operand? {
