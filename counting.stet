@@ -23,6 +23,10 @@ pub fn Magnitude.choose(self, k: Magnitude) -> Outcome fails Problem {
     result.value.is_whole() and is_selections(result.value, self, k)
   }
 
+  claim if succeeds {
+    is_count_of_sides(result.value, true_size(self), true_size(k))
+  }
+
   claim if is_natural(self) and k == one { succeeds and result.value == self }
   claim if succeeds { result.negligible == operand_to_name(self, k, result.value) }
 
@@ -65,6 +69,10 @@ pub fn Magnitude.split(groups: [Magnitude]) -> SplitOutcome fails Problem {
     result.value.is_whole() and is_groupings(result.value, groups)
   }
 
+  claim if succeeds {
+    groupings(groups.filter(size => size != zero).sorted()) returns count and result.value == count
+  }
+
   claim if succeeds and result.negligible is some(at) {
     result.value.parts().layers > 0
       and at < groups.size
@@ -77,6 +85,7 @@ pub fn Magnitude.split(groups: [Magnitude]) -> SplitOutcome fails Problem {
   // Sorting keeps the order of the groups from changing how the count is rounded.
   sizes = groups.filter(size => size != zero).sorted()
   proof sorted_sizes_count_the_same(groups, sizes)
+  proof sizes_end_in_the_extremes(groups, sizes)
   value = groupings(sizes)
   lost = lost_size(sizes, value) else return SplitOutcome { value }
   SplitOutcome { value, negligible: groups.find_last(lost) }
@@ -136,6 +145,8 @@ fn selections(n: Magnitude, k: Magnitude) -> Magnitude fails Problem {
 
   claim if fails { fails :too_many_layers }
   claim if succeeds and is_natural(n) and is_natural(k) { is_selections(result, n, k) }
+  claim if succeeds { is_count_of_sides(result, true_size(n), true_size(k)) }
+  claim if k == one and is_natural(n) { succeeds and result == n }
 
   prove if n.to_int() is some(a) and a >= 0 {
     true_selections(a, 0) == 1 and true_selections(a, a) == 1 and true_selections(a, 1) == a
@@ -144,11 +155,31 @@ fn selections(n: Magnitude, k: Magnitude) -> Magnitude fails Problem {
   if k > n { return zero }
   if k == zero or k == n { return one }
   if k == one { return n }
-  if exact_selections(n, k) is some(count) { return Magnitude.from_int(count) }
 
   // Choosing k is choosing the others to leave out. Of two floats, the smaller side is exact.
   others = sum(n, k.negated())
-  (few, many) = (min(k, others), max(k, others))
+  prove if n.to_int() is some(a) and k.to_int() is some(b) {
+    identical(others, whole(a - b))
+      and identical(n, whole(a))
+      and identical(k, whole(b))
+      and true_selections(a, a - b) == true_selections(a, b)
+  } by {
+    whole_numbers_subtract_exactly(n, k)
+    selections_are_pascals(true_size(n), true_size(k))
+  }
+
+  selections_by_sides(n, min(k, others), max(k, others))
+}
+
+fn selections_by_sides(n: Magnitude, few: Magnitude, many: Magnitude) -> Magnitude fails Problem {
+  require zero < few < n, many != zero
+
+  claim if fails { fails :too_many_layers }
+  claim if succeeds and is_natural(n) and (is_natural(few) or n.to_int() is none) {
+    is_selections(result, n, few)
+  }
+
+  if exact_selections(n, few) is some(count) { return Magnitude.from_int(count) }
   float_selections(n, few) else beyond_floats(stirling_count(many, [few]))
 }
 
@@ -185,10 +216,20 @@ fn groupings(sizes: [Magnitude]) -> Magnitude fails Problem {
 
   claim if fails { fails :too_many_layers }
   claim if succeeds { is_groupings(result, sizes) }
+  claim if succeeds and sizes is [few, many] and are_under_exact(sizes) {
+    is_count_of_sides(result, true_size(few) + true_size(many), true_size(few))
+  }
 
   proof groupings_are_chained(sizes)
   prove sizes.count(size => size != zero) == sizes.size
   if sizes.size < 2 { return one }
+
+  // Two groups are a choice, so they have to be rounded in the same way.
+  if sizes is [few, many] and exact_total(few, many) is some(total) {
+    proof pair_is_a_selection(sizes)
+    return selections(Magnitude.from_int(total), few)
+  }
+
   if exact_groupings(sizes) is some(count) { return Magnitude.from_int(count) }
 
   (biggest, others) = (sizes[sizes.size - 1], sizes[..sizes.size - 1])

@@ -85,3 +85,7 @@ fn exact_groupings(sizes: [Magnitude]) -> ExactCount? {
 
   count
 }
+
+fn exact_total(a: Magnitude, b: Magnitude) -> ExactCount? {
+  ExactCount.of((try a.to_int()) + (try b.to_int()))
+}

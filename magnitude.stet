@@ -8,7 +8,7 @@ pub module
 must only panic explicitly
 
 part assumed, layers, sums, products, powers, series, fitting, printing, parsing
-part counting, exact_counts, float_counts, stirling, true_counts
+part counting, exact_counts, float_counts, stirling, true_counts, same_counts
 
 const max_float = 1.7976931348623157e308
 const min_float = 2.2250738585072014e-308  // Smaller floats are subnormal, and have fewer digits.

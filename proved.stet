@@ -168,3 +168,45 @@ pub fn all_the_terms_stay_within_the_limit(
   if series.terms_within(limit) is not :all { return true }
   (series.first == zero or series.ratio < one) and series.sum(most).value <= limit
 }
+
+pub fn choosing_k_is_choosing_the_others(n: Int, k: Int) -> Bool {
+  require 0 <= k <= n < 1 << 53
+
+  claim if succeeds { result }
+
+  things = Magnitude.from_int(n)
+  things.choose(Magnitude.from_int(k)).value == things.choose(Magnitude.from_int(n - k)).value
+}
+
+pub fn two_groups_are_a_choice(n: Int, k: Int) -> Bool {
+  require 0 <= k <= n < 1 << 53
+
+  claim if succeeds { result }
+
+  (chosen, others) = (Magnitude.from_int(k), Magnitude.from_int(n - k))
+  Magnitude.split([chosen, others]).value == Magnitude.from_int(n).choose(chosen).value
+}
+
+pub fn order_and_empty_groups_change_nothing(a: [Magnitude], b: [Magnitude]) -> Bool {
+  proved require is_permutation(a.filter(size => size != zero), b.filter(size => size != zero))
+
+  claim if succeeds { result }
+
+  proof sorted_sizes_are_unique(a.filter(size => size != zero), b.filter(size => size != zero))
+  Magnitude.split(a).value == Magnitude.split(b).value
+}
+
+proof fn sorted_sizes_are_unique(a: [Magnitude], b: [Magnitude]) {
+  require is_permutation(a, b), every size in b { size != zero }
+
+  claim identical(a.sorted(), b.sorted())
+
+  (first, second) = (a.sorted(), b.sorted())
+  prove is_permutation(first, second)
+  prove every size in second { size != zero }
+  prove every i in 1..second.size {
+    second[i - 1] < second[i] or identical(second[i - 1], second[i])
+  }
+
+  permutation_sorted(first, second, (x, y) => x < y)
+}
