@@ -1,6 +1,6 @@
 // The other tests choose operands that have an answer. These try any, and a panic fails them.
-import magnitude { Magnitude, Series }
-import ./samples { edges, for_edge_pairs, for_pairs }
+import magnitude { Magnitude, Series, zero }
+import ./samples { amounts, edges, for_edge_pairs, for_pairs }
 
 fn expect_readable(value: Magnitude) {
   expect Magnitude.parse(value.exact_text()) == value
@@ -36,4 +36,32 @@ test "every series of edge cases has a sum or fails" {
       }
     }
   })
+}
+
+// For 0 < k < n, there are at least n ways to choose, and putting them in order can't give fewer.
+fn check_counts(n: Magnitude, k: Magnitude) {
+  if not (zero < k < n and n.is_whole() and k.is_whole()) { return }
+
+  if k.parts().layers == Int.max_value() {
+    expect n.choose(k) fails :too_many_layers
+    expect n.arrange(k) fails :too_many_layers
+    expect Magnitude.split([n, k, k]) fails :too_many_layers
+    return
+  }
+
+  (selections, groupings) = (n.choose(k).value, Magnitude.split([n, k, k]).value)
+  expect n <= selections <= n.arrange(k).value
+  expect n <= groupings
+  expect_readable(selections)
+  expect_readable(groupings)
+}
+
+test "counts of edge cases are in order, and only fail if k has all the layers there can be" {
+  for n in amounts() {
+    for k in amounts() { check_counts(n, k) }
+  }
+}
+
+test "so are counts of random values" (seed: Int) {
+  for_pairs(seed, (a, b) => check_counts(max(a.abs(), b.abs()), min(a.abs(), b.abs())))
 }
