@@ -227,7 +227,12 @@ fn groupings(sizes: [Magnitude]) -> Magnitude fails Problem {
   // Two groups are a choice, so they have to be rounded in the same way.
   if sizes is [few, many] and exact_total(few, many) is some(total) {
     proof pair_is_a_selection(sizes)
+    prove true_size(Magnitude.from_int(total)) == true_size(few) + true_size(many)
     return selections(Magnitude.from_int(total), few)
+  }
+
+  prove if sizes is [few, many] and are_under_exact(sizes) {
+    true_size(few) + true_size(many) >= max_exact
   }
 
   if exact_groupings(sizes) is some(count) { return Magnitude.from_int(count) }

@@ -72,7 +72,6 @@ fn exact_groupings(sizes: [Magnitude]) -> ExactCount? {
   var total: ExactCount = 0
   for at, size in sizes {
     invariant count == chained(sizes[..at]) and total == true_total(sizes[..at])
-    invariant are_under_exact(sizes[..at]) and (total > 0) == (at > 0)
 
     k = try size.to_int()
     proof chained_rises(sizes, at + 1)

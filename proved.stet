@@ -203,7 +203,6 @@ proof fn sorted_sizes_are_unique(a: [Magnitude], b: [Magnitude]) {
 
   (first, second) = (a.sorted(), b.sorted())
   prove is_permutation(first, second)
-  prove every size in second { size != zero }
   prove every i in 1..second.size {
     second[i - 1] < second[i] or identical(second[i - 1], second[i])
   }

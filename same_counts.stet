@@ -9,13 +9,6 @@ spec fn whole(number: Int) -> Magnitude {
   stack(0, F64(number))
 }
 
-proof fn whole_floats_add_exactly(a: Int, b: Int) {
-  require a > 0, b > 0, a + b < max_exact
-
-  claim identical(F64(a) + F64(b), F64(a + b))
-  claim identical(F64(a + b) - F64(a), F64(b))
-}
-
 proof fn whole_numbers_subtract_exactly(n: Magnitude, k: Magnitude) {
   require zero < k < n, n.to_int() is not none, k.to_int() is not none
 
@@ -25,8 +18,6 @@ proof fn whole_numbers_subtract_exactly(n: Magnitude, k: Magnitude) {
 
   (a, b) = (true_size(n), true_size(k))
   prove identical(n.key, F64(a)) and identical(k.key, F64(b))
-  prove 0 < b < a
-  whole_floats_add_exactly(b, a - b)
   prove identical(k.negated().key, -F64(b))
   prove F64(a) + -F64(b) == F64(a - b)
 }

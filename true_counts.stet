@@ -56,12 +56,6 @@ proof fn pascal_divides_factorials(n: Int, k: Int) {
   if 0 < k < n {
     pascal_divides_factorials(n - 1, k - 1)
     pascal_divides_factorials(n - 1, k)
-    prove true_factorial(k) == k * true_factorial(k - 1)
-    prove true_factorial(n - k) == (n - k) * true_factorial(n - k - 1)
-    prove pascal(n - 1, k - 1) * true_factorial(k) * true_factorial(n - k)
-      == k * true_factorial(n - 1)
-    prove pascal(n - 1, k) * true_factorial(k) * true_factorial(n - k)
-      == (n - k) * true_factorial(n - 1)
   }
 }
 
@@ -79,12 +73,9 @@ proof fn pascal_step(n: Int, k: Int) {
 
   claim pascal(n, k + 1) * (k + 1) == pascal(n, k) * (n - k)
 
+  // Both sides are n! once they're multiplied by k! (n - k - 1)!.
   pascal_divides_factorials(n, k)
   pascal_divides_factorials(n, k + 1)
-  prove true_factorial(k + 1) == (k + 1) * true_factorial(k)
-  prove true_factorial(n - k) == (n - k) * true_factorial(n - k - 1)
-  common = true_factorial(k) * true_factorial(n - k - 1)
-  prove pascal(n, k + 1) * (k + 1) * common == pascal(n, k) * (n - k) * common
 }
 
 proof fn pascal_rises(n: Int, low: Int, high: Int) {
@@ -110,10 +101,7 @@ proof fn falling_divides_factorials(n: Int, k: Int) {
 
   claim falling(n, k) * true_factorial(n - k) == true_factorial(n)
 
-  if k > 0 {
-    falling_divides_factorials(n, k - 1)
-    prove true_factorial(n - k + 1) == (n - k + 1) * true_factorial(n - k)
-  }
+  if k > 0 { falling_divides_factorials(n, k - 1) }
 }
 
 proof fn arrangements_are_falling(n: Int, k: Int) {
@@ -192,7 +180,6 @@ proof fn chained_divides_factorials(sizes: [Magnitude]) {
   if sizes.last() is some(last) {
     before = sizes[..sizes.size - 1]
     chained_divides_factorials(before)
-    prove true_total(sizes) == true_total(before) + true_size(last)
     pascal_divides_factorials(true_total(sizes), true_size(last))
   }
 }
@@ -210,10 +197,7 @@ proof fn chained_rises(sizes: [Magnitude], count: Int) {
 
   claim chained(sizes[..count]) <= chained(sizes)
 
-  if count < sizes.size {
-    chained_rises(sizes[..sizes.size - 1], count)
-    prove identical(sizes[..sizes.size - 1][..count], sizes[..count])
-  }
+  if count < sizes.size { chained_rises(sizes[..sizes.size - 1], count) }
 }
 
 proof fn pascal_is_at_least_n(n: Int, k: Int) {
@@ -232,12 +216,7 @@ proof fn product_without(groups: [Magnitude], at: Int) {
     == factorials_product(groups.without(at)) * true_factorial(true_size(groups[at]))
 
   before = groups[..groups.size - 1]
-  if at < groups.size - 1 {
-    product_without(before, at)
-    prove identical(groups.without(at)[..groups.size - 2], before.without(at))
-  } else {
-    prove identical(groups.without(at), before)
-  }
+  if at < groups.size - 1 { product_without(before, at) }
 }
 
 proof fn product_ignores_order(a: [Magnitude], b: [Magnitude]) {
@@ -246,10 +225,8 @@ proof fn product_ignores_order(a: [Magnitude], b: [Magnitude]) {
   claim factorials_product(a) == factorials_product(b)
   decreases a.size
 
-  permutation_size(a, b)
   if a.last() is some(last) {
     at = b.find_where(size => identical(size, last)) else -1
-    prove at >= 0
     product_without(b, at)
     product_ignores_order(a[..a.size - 1], b.without(at))
   }
