@@ -20,4 +20,7 @@ diff - printed.txt <<END
 10^1.03317e2571
 the 1 was too small to count
 16445 cost 9.99754e999
+2598960 hands
+720 podiums
+5.36447e28 deals
 END
