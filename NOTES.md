@@ -1,7 +1,7 @@
 # Notes
 
 ## Open questions about the spec
-There are none.
+- Should `format_fixed` pad with zeros where the digits aren't known? The ticket asks for up to 15 decimals of any value, and rule 7 allows no more digits than are known. Rule 7 is kept, so just those values get fewer decimals: with two, 10^3638334640024.1 prints as `1.3e3638334640024`, since `1.30` would be wrong and `1.26` isn't known.
 
 ## Rules that must always hold
 1. A value has one form, so two values are equal exactly when they're the same number.
@@ -13,6 +13,7 @@ There are none.
 7. What's printed is the value, rounded, with no more digits than are known.
 8. Every count from `choose`, `arrange` or `split` is a whole number, and it's exactly right whenever the true count is under 2^53. A true count of 2^53 or more never comes out under 2^53.
 9. The same question has the very same count, however it's put. The order of the groups doesn't matter. For n under 2^53, choosing k, choosing n - k, and splitting into groups of k and n - k are all equal.
+10. Only zero prints as zero.
 
 ## Other rules
 - An operation that loses an operand doesn't fail, since a growing total outruns its small terms in normal use. It names the operand beside the value.
@@ -28,7 +29,8 @@ There are none.
 - A subnormal float is held as a reciprocal, to about 13 digits.
 - A sum that's over the largest float by less than a part in 10^16 stays that float, where the floats' own sum may be infinite.
 - `terms_within` refuses a negative first term, ratio or limit. It goes by the rounded sums that `sum` gives, and reports no negligible operand of its own. A limit that equals the first term fits just one term, unless the rest are 0.
-- Values from 0.00001 up to 2^53 print without an exponent, and keep their whole part however few digits are asked for. A printed half rounds away from zero.
+- Values from 0.00001 up to 2^53 print without an exponent, unless `format_fixed` would round them to zero, and keep their whole part however few digits are asked for. A printed half rounds away from zero.
+- Rounding goes by the shortest digits that identify a float, so 2.675 is a half, though its float is a little less. The notation goes by the value before it's rounded, so with two decimals 0.000009999 is `1.00e-5`.
 - `parse` allows no whitespace around the number and no separators in it. It refuses a value that was rounded up past the very largest when it was printed.
 - When a count names a lost operand, "ten times k", "10^k" and "the sum of the rest" are the rounded values that `mul`, `exp10` and `add` give. The rest are added smallest first.
 - For n under 2^53, arranging k of n equals splitting into a group of n - k and k groups of 1. Arranging n - 1 of n equals n's factorial.
