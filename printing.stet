@@ -3,7 +3,15 @@
 part of magnitude
 
 // A count of significant digits. Seventeen are enough to identify any float.
-pub type Digits = Int where 1 <= it <= 17
+pub type Digits = Int where 1 <= it <= max_digits
+
+// A count of digits after the point.
+pub type Decimals = Int where 0 <= it <= 15
+
+// What the caller asked for: at most so many significant digits, or so many decimals.
+type Precision = digits(Digits) | decimals(Decimals)
+
+const max_digits = 17
 
 // A float is always good for this many digits. In a stack's top, the exponent's digits come out of
 // them, and the mantissa gets the rest.
@@ -25,13 +33,16 @@ pub Magnitude is Shown {
 pub fn Magnitude.format(self, digits: Digits) -> Text {
   claim never panics except [assumption_failed]
 
-  if self == zero { return "0" }
-  if @is_plain() { return @minus_sign() + format_float(@top(), digits) }
-  if @top() >= scientific_limit { return @prefix(@layers()) + format_float(@top(), digits) }
+  if self == zero { "0" } else { @format_nonzero(:digits(digits)) }
+}
 
-  // The highest ten is written as the `e`, so it takes the reciprocal's minus if it's the only one.
-  exponent = if @height() == -1 { -@top() } else { @top() }
-  @prefix(@layers() - 1) + format_power(exponent, digits)
+// Writes the value in the notation that `format` uses, with `decimals` digits after the point, as
+// in `11.50`, `1.50e400` or `10^1.50e100`. A value that would round to zero gets an exponent, as in
+// `4.00e-3`. There are fewer decimals only where that many aren't known, as in `1.3e3638334640024`.
+pub fn Magnitude.format_fixed(self, decimals: Decimals) -> Text {
+  claim never panics except [assumption_failed]
+
+  if self == zero { with_point("0", decimals) } else { @format_nonzero(:decimals(decimals)) }
 }
 
 // Writes the stack as it's stored, as in `10^1000.5`, with every digit of the top float. `parse`
@@ -40,6 +51,20 @@ pub fn Magnitude.exact_text(self) -> Text {
   claim never panics
 
   "{@prefix(@layers())}{@top()}"
+}
+
+fn Magnitude.format_nonzero(self, precision: Precision) -> Text {
+  if @is_plain() {
+    return @minus_sign() + format_float(@top(), precision, is_exact: @is_whole())
+  }
+
+  if @top() >= scientific_limit {
+    return @prefix(@layers()) + format_float(@top(), precision, is_exact: false)
+  }
+
+  // The highest ten is written as the `e`, so it takes the reciprocal's minus if it's the only one.
+  exponent = if @height() == -1 { -@top() } else { @top() }
+  @prefix(@layers() - 1) + format_power(exponent, precision)
 }
 
 fn Magnitude.minus_sign(self) -> Str {
@@ -55,22 +80,31 @@ fn tens(count: Layers) -> Text {
   if count <= max_written_tens { "10^".repeat(count) } else { "(10^)^{count} " }
 }
 
-fn format_float(size: F64, digits: Digits) -> Text {
+// `is_exact` says that any number of zeros after the point are known to be right.
+fn format_float(size: F64, precision: Precision, is_exact: Bool) -> Text {
   numeral = Numeral.of_float(size)
-  if not (min_positional <= size < max_exact) { return numeral.rounded(digits).scientific() }
+  if not (min_positional <= size < max_exact) { return numeral.scientific(precision, max_digits) }
 
-  rounded = numeral.rounded(max(digits, numeral.leading_exponent() + 1))
-  F64.from_decimal(rounded.digits, rounded.exponent).without_exponent()
+  match precision {
+    :digits(digits) => {
+      rounded = numeral.rounded(max(digits, numeral.leading_exponent() + 1))
+      F64.from_decimal(rounded.digits, rounded.exponent).without_exponent()
+    }
+    :decimals(asked) => {
+      decimals = if is_exact { asked } else { min(asked, max_digits - digit_count(Int(size))) }
+      numeral.positional(decimals) else numeral.scientific(precision, max_digits)
+    }
+  }
 }
 
 // Writes 10^exponent in scientific notation.
-fn format_power(exponent: F64, digits: Digits) -> Text {
+fn format_power(exponent: F64, precision: Precision) -> Text {
   require exponent.abs() < scientific_limit
 
   mantissa = Numeral.of_float(float_exp10(exponent - exponent.floor()))
   known_digits = reliable_digits - digit_count(Int(exponent.abs()))
   numeral = Numeral { ..mantissa, exponent: mantissa.exponent + Int(exponent.floor()) }
-  numeral.rounded(min(digits, known_digits)).scientific()
+  numeral.scientific(precision, known_digits)
 }
 
 // The positive number digits * 10^exponent.
@@ -81,15 +115,20 @@ fn Numeral.of_float(size: F64) -> Numeral {
   Numeral { digits, exponent }
 }
 
+// Whether the digits are a float's, and the exponent has room for them to be added to it.
+fn Numeral.is_in_range(self) -> Bool {
+  0 < @digits < 100_000_000_000_000_000 and -(1 << 50) < @exponent < 1 << 50
+}
+
 fn Numeral.leading_exponent(self) -> Int {
   require -(1 << 51) < @exponent < 1 << 51
 
   @exponent + digit_count(@digits) - 1
 }
 
-// Keeps the first `count` digits, and rounds a half up.
+// Keeps the first `count` digits, and rounds a half up. If it keeps none, the digits become 0 or 1.
 fn Numeral.rounded(self, count: Int) -> Numeral {
-  require count >= 1, 0 < @digits < 100_000_000_000_000_000, -(1 << 50) < @exponent < 1 << 50
+  require count >= 0, @is_in_range()
 
   claim -(1 << 51) < result.exponent < 1 << 51
 
@@ -100,15 +139,38 @@ fn Numeral.rounded(self, count: Int) -> Numeral {
   Numeral { digits: (@digits + unit / 2) / unit, exponent: @exponent + dropped }
 }
 
-fn Numeral.scientific(self) -> Text {
-  require -(1 << 51) < @exponent < 1 << 51
+// Writes the number with no exponent, or returns none if it would round to zero.
+fn Numeral.positional(self, decimals: Decimals) -> Text? {
+  require @is_in_range()
 
-  digits = "{@digits}"
-  var end = digits.size
-  while end > 1 and digits[end - 1] == '0' { end -= 1 }
+  count = @leading_exponent() + 1 + decimals
+  if count < 0 { return none }
 
-  point = if end > 1 { "." } else { "" }
-  "{digits[..1]}{point}{digits[1..end]}e{@leading_exponent()}"
+  rounded = @rounded(count)
+  if rounded.digits == 0 { return none }
+  with_point("{rounded.digits}" + "0".repeat(rounded.exponent + decimals), decimals)
+}
+
+fn Numeral.scientific(self, precision: Precision, known_digits: Digits) -> Text {
+  require @is_in_range()
+
+  (fewest, most) = match precision {
+    :digits(digits) => (1, digits)
+    :decimals(decimals) => (decimals + 1, decimals + 1)
+  }
+
+  rounded = @rounded(min(most, known_digits))
+  mantissa = "{rounded.digits}".trim_end_chars("0").pad_end(min(fewest, known_digits), '0')
+  "{with_point(mantissa, mantissa.size - 1)}e{rounded.leading_exponent()}"
+}
+
+// Puts a point before the last `decimals` digits, with zeros in front if there are too few.
+fn with_point(digits: Str, decimals: Size) -> Text {
+  if decimals == 0 { return digits }
+
+  padded = digits.pad_start(decimals + 1, '0')
+  whole_size = padded.size - decimals
+  "{padded[..whole_size]}.{padded[whole_size..]}"
 }
 
 fn digit_count(number: Int) -> Int {
