@@ -349,6 +349,49 @@ def wrong_printings(calculator, rng, count):
             yield f"{value.text()} was printed to {digits} digits as {text}"
 
 
+def to_decimals(number, decimals):
+    return f"{number.quantize(Decimal(10) ** -decimals, decimal.ROUND_HALF_UP):f}"
+
+
+def to_scientific(number, decimals):
+    rounded = Decimal(to_decimals(number.scaleb(-number.adjusted()), decimals))
+    mantissa, carry = (Decimal(1), 1) if rounded == 10 else (rounded, 0)
+    return f"{to_decimals(mantissa, decimals)}e{number.adjusted() + carry}"
+
+
+def fixed_numerals(value, decimals):
+    """The ways that format_fixed may write what's after the tens. A float has just one."""
+    if value.height != 0 and value.top < 1e14:
+        size = ten_to(Decimal(-value.top if value.height == -1 else value.top))
+        known = min(decimals, 14 - len(str(int(value.top))))
+        return {to_scientific(size * (1 + units * UNIT), known) for units in (-2, 2)}
+
+    size = Decimal(repr(value.top))
+    if not 1e-5 <= value.top < 2**53 or Decimal(to_decimals(size, decimals)) == 0:
+        return {to_scientific(size, decimals)}
+    is_exact = value.height == 0 and value.top.is_integer()
+    return {to_decimals(size, decimals if is_exact else min(decimals, 16 - size.adjusted()))}
+
+
+def any_price(rng):
+    """A float with few digits, so that it's often a half, carries or nearly rounds to zero."""
+    digits = rng.choice(["", "4", "9" * rng.randint(1, 15), str(rng.randint(1, 10**6))])
+    return Stack.of(float(f"{digits}{rng.choice('14559')}e{rng.randint(-12, 12)}"))
+
+
+def wrong_fixed_printings(calculator, rng, count):
+    values = [signed(rng, rng.choice([positive, any_price])(rng)) for _ in range(count)]
+    cases = [(value, rng.choice([rng.randint(0, 3), rng.randint(0, 15)])) for value in values]
+    texts = ask(calculator, [["format_fixed", value.text(), str(n)] for value, n in cases])
+    for (value, decimals), text in zip(cases, texts, strict=True):
+        tens = abs(value.height) - (value.height != 0 and value.top < 1e14)
+        prefix = "-" * (value.sign < 0) + "10^" * tens
+        if value.height < 0:
+            prefix = prefix.replace("^", "^-", 1)
+        if text not in {prefix + numeral for numeral in fixed_numerals(value, decimals)}:
+            yield f"{value.text()} was printed to {decimals} decimals as {text}"
+
+
 @contextlib.contextmanager
 def built_calculator():
     with tempfile.TemporaryDirectory() as folder:
@@ -365,6 +408,7 @@ def main(seed=1, count=3000):
             wrong += wrong_answers(calculator, name, random.Random(f"{seed} {name}"), count)
         wrong += wrong_readings(calculator, random.Random(f"{seed} parse"), count)
         wrong += wrong_printings(calculator, random.Random(f"{seed} format"), count)
+        wrong += wrong_fixed_printings(calculator, random.Random(f"{seed} format_fixed"), count)
 
     print(*wrong[:20], f"{len(wrong)} answers were wrong.", sep="\n")
     return 1 if wrong else 0

@@ -1,5 +1,6 @@
-import magnitude { Magnitude, zero }
-import ./samples { inverse_tower, largest, ten_to, whole }
+import magnitude { Decimals, Digits, Magnitude, zero }
+import random
+import ./samples { any_nonzero, edges, inverse_tower, largest, rounds, ten_to, whole }
 
 test "an everyday number is rounded or padded to its decimals" {
   expect Magnitude(11.5).format_fixed(2) == "11.50"
@@ -78,4 +79,46 @@ test "a float stops at 17 digits, unless it's a whole number, which is exact" {
   expect ten_to(1e15).format_fixed(2) == "10^1000000000000000.0"
   expect whole(1 << 53).format_fixed(15) == "9.007199254740992e15"
   expect whole((1 << 53) - 1).format_fixed(15) == "9007199254740991.000000000000000"
+}
+
+// The text has to read back with the value's sign, so only zero reads as zero. It also has to be
+// what the old way prints with as many significant digits, apart from the zeros at the end.
+fn check_text(value: Magnitude, decimals: Decimals) {
+  text = value.format_fixed(decimals)
+  rounded = Magnitude.parse(text) catch problem {
+    expect problem is :too_many_layers
+    expect value.parts().layers == Int.max_value() and value.parts().top > 1.7e308
+    return
+  }
+
+  expect rounded.sign == value.sign
+
+  top = text.split_in(ascii_set("^ ")).last() else panic("a split has a last part")
+  digits = top.cut('e').0.replace(".", "").trim_start_chars(ascii_set("-0"))
+
+  // A carry, as from 0.97 to 1.0, adds a digit. From 0.005 to 0.01, that's the only one.
+  is_power_of_ten = digits.trim_end_chars("0") == "1"
+  has_carried = is_power_of_ten and not top.has('e') and rounded.parts().top > value.parts().top
+  kept = if has_carried { digits.size - 1 } else { digits.size }
+  if kept > 0 {
+    expect Magnitude.parse(value.format(Digits(min(kept, 17)))) == rounded
+  }
+}
+
+test "an edge case reads back as its rounding" {
+  decimals = each(0..=15)
+  for value in edges() { check_text(value, decimals) }
+}
+
+test "so does a random value" (seed: Int, decimals: Decimals) {
+  var rng = random.new(seed)
+  for _ in 0..rounds { check_text(any_nonzero(edit rng), decimals) }
+}
+
+test "a growing counter keeps its width" {
+  var counter = Magnitude.parse("1e400")
+  for _ in 0..1000 {
+    expect counter.format_fixed(2).size == "1.50e400".size
+    counter = counter.mul(Magnitude(1.01)).value
+  }
 }

@@ -1,6 +1,6 @@
 // Answers test/accuracy.py. Each line of input is an operation and its operands, separated by tabs.
 import io
-import magnitude { Digits, Magnitude, Series }
+import magnitude { Decimals, Digits, Magnitude, Series }
 
 fn calculate(operation: Str, operands: [Magnitude]) -> Magnitude {
   match (operation, operands) {
@@ -25,11 +25,14 @@ fn calculate(operation: Str, operands: [Magnitude]) -> Magnitude {
 }
 
 fn answer(operation: Str, operands: [Magnitude]) -> Text {
-  if operation != "format" { return calculate(operation, operands).exact_text() }
-
-  digits = Digits(operands[1].to_int() else panic("a count of digits is whole"))
-  operands[0].format(digits)
+  match (operation, operands) {
+    ("format", [a, digits]) => a.format(Digits(as_count(digits)))
+    ("format_fixed", [a, decimals]) => a.format_fixed(Decimals(as_count(decimals)))
+    else => calculate(operation, operands).exact_text()
+  }
 }
+
+fn as_count(operand: Magnitude) -> Int { operand.to_int() else panic("a count of digits is whole") }
 
 fn main() {
   input = io.read_stdin().into_text() else panic("the script writes ASCII")
