@@ -41,8 +41,14 @@ pub fn Magnitude.format(self, digits: Digits) -> Text {
 // `4.00e-3`. There are fewer decimals only where that many aren't known, as in `1.3e3638334640024`.
 pub fn Magnitude.format_fixed(self, decimals: Decimals) -> Text {
   claim never panics except [assumption_failed]
+  claim shows_nonzero(result.bytes) == (self != zero)
 
   if self == zero { with_point("0", decimals) } else { @format_nonzero(:decimals(decimals)) }
+}
+
+// Whether the text has a digit from 1 to 9 that isn't part of an exponent after an `e`.
+spec fn shows_nonzero(text: [u8]) -> Bool {
+  any i in 0..text.size { '1' <= text[i] <= '9' and not text[..i].has('e') }
 }
 
 // Writes the stack as it's stored, as in `10^1000.5`, with every digit of the top float. `parse`
@@ -131,6 +137,7 @@ fn Numeral.rounded(self, count: Int) -> Numeral {
   require count >= 0, @is_in_range()
 
   claim -(1 << 51) < result.exponent < 1 << 51
+  claim result.digits >= min(count, 1)
 
   dropped = digit_count(@digits) - count
   if dropped <= 0 { return self }
@@ -143,6 +150,8 @@ fn Numeral.rounded(self, count: Int) -> Numeral {
 fn Numeral.positional(self, decimals: Decimals) -> Text? {
   require @is_in_range()
 
+  claim if result is some(text) { shows_nonzero(text.bytes) }
+
   count = @leading_exponent() + 1 + decimals
   if count < 0 { return none }
 
@@ -153,6 +162,8 @@ fn Numeral.positional(self, decimals: Decimals) -> Text? {
 
 fn Numeral.scientific(self, precision: Precision, known_digits: Digits) -> Text {
   require @is_in_range()
+
+  claim shows_nonzero(result.bytes)
 
   (fewest, most) = match precision {
     :digits(digits) => (1, digits)
@@ -166,6 +177,9 @@ fn Numeral.scientific(self, precision: Precision, known_digits: Digits) -> Text 
 
 // Puts a point before the last `decimals` digits, with zeros in front if there are too few.
 fn with_point(digits: Str, decimals: Size) -> Text {
+  claim if digits.size > 0 and '1' <= digits[0] <= '9' { shows_nonzero(result.bytes) }
+  claim if digits == "0" { not shows_nonzero(result.bytes) }
+
   if decimals == 0 { return digits }
 
   padded = digits.pad_start(decimals + 1, '0')
