@@ -18,6 +18,7 @@ stet run src/main.stet > printed.txt
 diff - printed.txt <<END
 4.02387e2567
 10^1.03317e2571
+11.5 or 11.50
 the 1 was too small to count
 16445 cost 9.99754e999
 2598960 hands
