@@ -183,8 +183,8 @@ fn with_point(digits: Str, decimals: Size) -> Text {
   if decimals == 0 { return digits }
 
   padded = digits.pad_start(decimals + 1, '0')
-  whole_size = padded.size - decimals
-  "{padded[..whole_size]}.{padded[whole_size..]}"
+  whole = padded.first_bytes(padded.size - decimals)
+  "{whole}.{padded[whole.size..]}"
 }
 
 fn digit_count(number: Int) -> Int {
