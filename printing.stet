@@ -171,8 +171,13 @@ fn Numeral.scientific(self, precision: Precision, known_digits: Digits) -> Text 
   }
 
   rounded = @rounded(min(most, known_digits))
-  mantissa = "{rounded.digits}".trim_end_chars("0").pad_end(min(fewest, known_digits), '0')
-  "{with_point(mantissa, mantissa.size - 1)}e{rounded.leading_exponent()}"
+  digits = "{rounded.digits}"
+  var end = digits.size
+  while end > 1 and digits[end - 1] == '0' { end -= 1 }
+
+  zeros = "0".repeat(min(fewest, known_digits) - end)
+  point = if end + zeros.size > 1 { "." } else { "" }
+  "{digits[..1]}{point}{digits[1..end]}{zeros}e{rounded.leading_exponent()}"
 }
 
 // Puts a point before the last `decimals` digits, with zeros in front if there are too few.
