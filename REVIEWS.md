@@ -1,0 +1,42 @@
+# Reviews
+
+## 2027-01-09, of eef05a2
+Two bugs were found, and neither is mended. Both were seen from a separate program that adds the package.
+
+### Bugs
+**1. Beyond floats, a printed half often rounds toward zero.** README.md says of `format` and `format_fixed` that "Both round a half away from zero", and so do NOTES.md and the last ticket. Floats do: 2.5e300 prints as `3e300`.
+
+| Input, through `parse` | Call | Right answer | It gave |
+|-|-|-|-|
+| `2.5e400` | `format_fixed(0)` or `format(1)` | `3e400` | `2e400` |
+| `1.5e1000` | `format_fixed(0)` or `format(1)` | `2e1000` | `1e1000` |
+| `1.125e400` | `format_fixed(2)` | `1.13e400` | `1.12e400` |
+| `9.995e400` | `format_fixed(2)` | `1.00e401` | `9.99e400` |
+| `2.5e-400` | `format(1)` | `3e-400` | `2e-400` |
+| `10^2.5e400` | `format_fixed(0)` | `10^3e400` | `10^2e400` |
+
+These are halves in every digit that the package knows: `format(17)` gives `2.5e400`, and `format_fixed(11)` gives `2.50000000000e400`. Of the 900 halves from 1.005e400 to 9.995e400, 455 round down with two decimals. Arithmetic gets there too, as 2.5 times 1e400 prints as `2e400`.
+
+**2. Beyond floats, the logarithm of a whole power often isn't whole.** README.md says "If a whole power of the base rounds to x, and the true logarithm is within a part in 10^14 of that whole number, `x.log(base)` is the whole number", and sets no limit on x. Only the comment on `log` keeps that to floats.
+
+| Input | Right answer | It gave |
+|-|-|-|
+| `Magnitude(2).pow(Magnitude(1701)).value.log(Magnitude(2))` | 1701 | 1700.9999999999998 |
+| the same with 5 and 443 | 443 | 442.99999999999994 |
+| the same with 3 and 675 | 675 | 675.0000000000001 |
+| the same with 1.15 and 5165 | 5165 | 5164.999999999999 |
+
+`to_int` gives none for these, `Series.sum` and `choose` refuse them as fractions, and a caller who rounds down can be one short. Parsing all the digits of 2^1701 or 5^443 gives the same answers. Of the powers of 2 from 2^1025 to 2^10000, 969 of 8,976 are affected. None of 106,963 powers that fit a float was.
+
+### For the owner to decide
+- **Should a result that comes back down from a higher layer print digits that it has lost?** README.md says that it doesn't regain them, but also that no more digits are printed than are known. With x as 10^1e15, `x * 3 / x` prints as `3.16228`, and neither step names an operand. 6e400 / 2e400 is 3.0000000000001976, which prints as `3`, but isn't whole.
+- **Which "series of whole terms" are exact?** A first term of 100 and a ratio of 1.1 look like 100, 110 and 121, but the float isn't quite 1.1. So they sum to 331.00000000000006, and a buyer with 331 is told that only 2 fit. Also, a sum under 2^53 can be 1 out if its last term is over 2^53. From 2^51, with a ratio of -1.125, 18 terms give -7769425693383362 for -7769425693383361, and `to_int` accepts that.
+- **Should a count of digits or layers that's out of range fail, and not stop the program?** `format_fixed(16)`, `format(0)` and `tower(-1, 2.0)` panic at the caller's line when the number is only known at run time, as with a player's setting. The parameters' types ask for that, and README.md now says so.
+
+### What was tried, with nothing else found
+- The arithmetic, powers, logarithms, counts, series and fitting, on all pairs or triples of up to 121 values at the edges of layers: about 900,000 calls. None panicked or failed needlessly. Changing one argument moved the answer the wrong way a few hundred times, and those that were looked at were rounding in the top float.
+- 340,000 sums of series around the counts where the formula changes. None fell as a term was added, and wherever a sum was strictly between those of its neighbors, `terms_within` found its count again.
+- 690,000 series of whole terms and 102,000 counts, against Python's integers. Splits into 100,000 groups, equal or not, took under 0.1 s.
+- test/accuracy.py on two new seeds, with 15,000 cases for each operation, and test/counting.py on one.
+- Parsing text that only looks like a number, and 5 million zeros, nines or tens. Printing 100,000 values of up to nine layers in all three ways, and reading them back.
+- The other gaps that NOTES.md names behave as it says: fewer decimals than were asked for, the threes that fit 2^53, and the largest value rounded up.
