@@ -29,6 +29,14 @@ test "whole terms fit as they do when they're bought one at a time" {
   }
 }
 
+test "a buyer with exactly enough isn't refused" {
+  expect series_of(100.0, 1.07).terms_within(whole(207)) == :terms(whole(2))
+  expect series_of(100.0, 1.07).terms_within(whole(206)) == :terms(one)
+  expect series_of(100.0, 1.1).terms_within(whole(331)) == :terms(whole(3))
+  expect series_of(100.0, 1.1).terms_within(whole(330)) == :terms(whole(2))
+  expect series_of(10_000.0, 0.9).terms_within(whole(40_951)) == :terms(whole(5))
+}
+
 test "a sum's own terms fit it, and the last doesn't fit anything less" {
   series = series_of(each(0.1, 15.0), each(0.99, 1.0, 1.0000001, 1.07, 1.15, 3.0))
   for count in 1..600 {

@@ -46,6 +46,21 @@ test "whole terms have an exact sum, whatever fraction their ratio is" {
   }
 }
 
+fn sum_of(first: Int, ratio: F64, count: Int) -> Magnitude {
+  Series { first: whole(first), ratio: Magnitude(ratio) }.sum(whole(count)).value
+}
+
+test "terms that are whole with the ratio as it's written have an exact sum" {
+  expect sum_of(100, 1.07, 2) == whole(207)
+  expect sum_of(100, 1.1, 3) == whole(331)
+  expect sum_of(400, 1.15, 3) == whole(1389)
+  expect sum_of(10_000, 0.9, 5) == whole(40_951)
+}
+
+test "an alternating sum under 2^53 is exact, though its last term is over 2^53" {
+  expect sum_of(1 << 51, -1.125, 18) == whole(-7_769_425_693_383_361)
+}
+
 test "4 - 3 is exactly 1, though the ratio between them is a fraction" {
   expect Series { first: whole(4), ratio: Magnitude(-0.75) }.sum(whole(2)) == Outcome { value: one }
 }
