@@ -1,0 +1,105 @@
+// Series that start with whole terms, where the ratio is taken as it's written.
+import big { Integer }
+import magnitude { Magnitude, Series }
+import random { Rng }
+import ./samples { largest, rounds, whole }
+
+// A series whose ratio is digits / 10^places.
+type Written { first: Int, digits: Int, places: Int }
+
+fn Written.series(self) -> Series {
+  Series { first: whole(@first), ratio: Magnitude.parse("{@digits}e-{@places}") }
+}
+
+// The true sums of 1, 2, 3 … terms, for as long as the terms are whole, up to 60 of them.
+fn Written.true_sums(self) -> List<Integer> {
+  scale = Integer.from_int(10).pow(@places)
+  var term = Integer.from_int(@first)
+  var sums: List<Integer> = [term]
+  while sums.size < 60 {
+    division = term.mul_int(@digits).div_rem_truncated(scale) else panic("the scale isn't 0")
+    if not division.remainder.is_zero() { break }
+
+    term = division.quotient
+    sums.push(sums[sums.size - 1].add(term))
+  }
+
+  sums
+}
+
+fn under_exact(number: Integer) -> Int? {
+  small = try number.to_int()
+  if -(1 << 53) < small < 1 << 53 { small } else { none }
+}
+
+// Draws a first term that the ratio's denominator goes into many times. Half are as large as they
+// can be, so that their sums are near 2^53, where a rounding error is a whole unit.
+fn with_any_first(edit rng: Rng, digits: Int, places: Int) -> Written {
+  scale = Int(10).pow(places)
+  denominator = scale / scale.gcd(digits.abs())
+  var power = 1
+  while 1 < denominator <= ((1 << 53) - 1) / power and rng.chance(0.97) { power *= denominator }
+
+  most = ((1 << 53) - 1) / power
+  first = power * rng.between(1, if rng.chance(0.5) { most } else { min(most, 9) })
+  Written { first, digits, places }
+}
+
+// Calls `check` with series whose first term and ratio are positive. A ratio has at most 15 digits,
+// so they're its float's shortest.
+fn for_series(seed: Int, check: fn(Written) fails magnitude.Problem) {
+  var rng = random.new(seed)
+  for _ in 0..rounds {
+    places = rng.between(1, 3)
+    digits = rng.between(1, 4 * Int(10).pow(places))
+    check(with_any_first(edit rng, digits, places))
+
+    long = rng.between(1, Int(10).pow(rng.between(1, 15)))
+    check(with_any_first(edit rng, long, rng.between(0, 18)))
+
+    // These can shrink all the way to 1, after which the terms are as small as rounding errors.
+    simple = Int(if rng.chance(0.5) { 2 } else { 5 }).pow(rng.below(5))
+    check(with_any_first(edit rng, simple, rng.between(1, 4)))
+  }
+}
+
+test "whole terms have their true sum, whenever it's under 2^53" (seed: Int) {
+  for_series(seed, positive => {
+    for (first_sign, ratio_sign) in [(1, 1), (1, -1), (-1, 1), (-1, -1)] {
+      written = Written {
+        ..positive,
+        first: first_sign * positive.first,
+        digits: ratio_sign * positive.digits,
+      }
+
+      for at, exact in written.true_sums() {
+        total = under_exact(exact) else continue
+        expect written.series().sum(whole(at + 1)).value == whole(total)
+      }
+    }
+  })
+}
+
+test "exactly enough money buys all of the whole prices, and 1 less doesn't" (seed: Int) {
+  for_series(seed, written => {
+    series = written.series()
+    for at, exact in written.true_sums() {
+      total = under_exact(exact) else break
+      expect series.terms_within(whole(total - 1)) == :terms(whole(at))
+
+      // It can only buy more if the next price is lost in rounding.
+      if series.terms_within(whole(total)) != :terms(whole(at + 1)) {
+        expect series.sum(whole(at + 2)).value == whole(total)
+        expect series.terms_within(whole(total)) is not :terms(count) or count > whole(at + 1)
+      }
+    }
+  })
+}
+
+test "a positive term never lowers a sum, where the terms stop being whole" (seed: Int) {
+  for_series(seed, written => {
+    counts = List.filled_by(written.true_sums().size + 4, i => whole(i)) + [whole(1000)]
+    endless = if written.series().ratio < whole(1) { largest() } else { whole(2000) }
+    expect (counts + [endless]).map(count => written.series().sum(count).value).is_sorted()
+  })
+}
