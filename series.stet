@@ -9,6 +9,10 @@ pub data Series { first: Magnitude, ratio: Magnitude }
 // ratio other than 0, 1 or -1, the sum of any more is beyond 2^53.
 const max_stepped_terms = 64
 
+// If a ratio is a fraction, each whole term after the first uses up one of its factors. A number
+// under 2^53 has at most 52 prime factors.
+const max_whole_terms = 53
+
 // A series that shrinks this fast is added one by one until it converges, within 80 terms. Its late
 // terms are as small as rounding errors, so changing to the formula could lower its sum.
 const max_quick_ratio = 0.625
@@ -19,9 +23,11 @@ const lost_beside_one = 5.551115123125783e-17
 // A larger unit sum, or its last term, may be beyond floats, where only about 12 digits are kept.
 const max_precise_multiple: Magnitude = Magnitude { sign: 1, level: 0, key: 1e307 }
 
-// Returns the sum of the first `count` terms. Its operands are the terms, so `negligible` is
-// `:left` if a growing series would have the same sum without its first term, and `:right` if any
-// other would have the same sum without its last.
+// Returns the sum of the first `count` terms. It's exact if they're all whole, with the ratio taken
+// as its shortest digits, and the first term and the sum are under 2^53 in size.
+//
+// Its operands are the terms, so `negligible` is `:left` if a growing series would have the same
+// sum without its first term, and `:right` if any other would have the same sum without its last.
 pub fn Series.sum(self, count: Magnitude) -> Outcome fails Problem {
   claim never panics except [assumption_failed]
   claim (fails :invalid_count) == (count < zero or not count.is_whole())
@@ -56,6 +62,68 @@ pub fn Series.sum(self, count: Magnitude) -> Outcome fails Problem {
 }
 
 fn Series.total(self, count: Magnitude) -> Magnitude fails Problem {
+  claim if @ratio >= zero and fails { @ratio > one and fails :too_many_layers }
+  claim never fails :invalid_count
+  claim if count == zero { succeeds and result == zero }
+  claim if count == one or (count > one and @ratio == zero) { succeeds and result == @first }
+
+  start = @whole_start(count) else return @rounded_total(count)
+  exact = Magnitude.from_int(start.total)
+  if count.to_int() == start.terms { return exact }
+
+  // Rounding mustn't make more terms of the same sign add up to less.
+  rounded = @rounded_total(count)
+  if @ratio > zero and rounded.abs() < exact.abs() { exact } else { rounded }
+}
+
+// The first few terms of a series, which are all whole, and their exact sum.
+type WholeStart { terms: Int, total: Int }
+
+// Finds the longest start, of 2 to `count` terms, whose sum is under 2^53 in size. It returns none
+// if there isn't one, or if the rounded sum can do without it.
+fn Series.whole_start(self, count: Magnitude) -> WholeStart? {
+  // A longer series isn't all whole. Unless its terms halve or shrink faster, the first fraction
+  // among them is too large to be lost in rounding.
+  is_long = count > Magnitude.from_int(max_whole_terms)
+  if is_long and not (0.0 < @ratio.key <= 0.5) { return none }
+
+  // With a whole ratio, floats already add whole terms exactly.
+  if count <= one or not @ratio.is_plain() or @ratio.is_whole() { return none }
+
+  var term = try @first.to_int()
+  (numerator, denominator) = try written_fraction(@ratio.top())
+  var total = term
+  var start: WholeStart? = none
+  for terms in 2..=if is_long { max_whole_terms } else { try count.to_int() } {
+    if term % denominator != 0 { break }
+
+    // An alternating sum can pass 2^53 and come back, but not from beyond an Int.
+    term = (term / denominator).checked_mul(numerator * @ratio.sign) else break
+    total = total.checked_add(term) else break
+    if -max_exact < total < max_exact { start = WholeStart { terms, total } }
+  }
+
+  start
+}
+
+// The fraction that a float's shortest digits spell, in lowest terms, for a positive float that
+// isn't whole. It's none if the denominator is beyond an Int.
+fn written_fraction(size: F64) -> (Int, Int)? {
+  claim if result is some((numerator, denominator)) { numerator >= 0 and denominator >= 1 }
+
+  (digits, exponent) = float_digits(size)
+  var numerator = digits, denominator = 1
+  for _ in exponent..0 {
+    // The digits don't end in 0, so they can't cancel both factors of a ten.
+    common = if numerator % 2 == 0 { 2 } else if numerator % 5 == 0 { 5 } else { 1 }
+    numerator /= common
+    denominator = try denominator.checked_mul(10 / common)
+  }
+
+  (numerator, denominator)
+}
+
+fn Series.rounded_total(self, count: Magnitude) -> Magnitude fails Problem {
   claim if @ratio >= zero and fails { @ratio > one and fails :too_many_layers }
   claim never fails :invalid_count
   claim if count == zero { succeeds and result == zero }
