@@ -15,6 +15,7 @@
 9. The same question has the very same count, however it's put. The order of the groups doesn't matter. For n under 2^53, choosing k, choosing n - k, and splitting into groups of k and n - k are all equal.
 10. Only zero prints as zero.
 11. If my prices are whole and total under 2^53, exactly that much money buys them all, and 1 less doesn't. Prices are whole by the ratio as I wrote it, which is its shortest digits.
+12. A printed half rounds away from zero, beyond floats as within them, if it's written within the known digits.
 
 ## Other rules
 - An operation that loses an operand doesn't fail, since a growing total outruns its small terms in normal use. It names the operand beside the value.
@@ -30,7 +31,7 @@
 - A subnormal float is held as a reciprocal, to about 13 digits.
 - A sum that's over the largest float by less than a part in 10^16 stays that float, where the floats' own sum may be infinite.
 - `terms_within` refuses a negative first term, ratio or limit. It goes by the rounded sums that `sum` gives, and reports no negligible operand of its own. A limit that equals the first term fits just one term, unless the rest are 0.
-- Values from 0.00001 up to 2^53 print without an exponent, unless `format_fixed` would round them to zero, and keep their whole part however few digits are asked for. A printed half rounds away from zero.
+- Values from 0.00001 up to 2^53 print without an exponent, unless `format_fixed` would round them to zero, and keep their whole part however few digits are asked for.
 - Rounding goes by the shortest digits that identify a float, so 2.675 is a half, though its float is a little less. The notation goes by the value before it's rounded, so with two decimals 0.000009999 is `1.00e-5`.
 - `parse` allows no whitespace around the number and no separators in it. It refuses a value that was rounded up past the very largest when it was printed.
 - When a count names a lost operand, "ten times k", "10^k" and "the sum of the rest" are the rounded values that `mul`, `exp10` and `add` give. The rest are added smallest first.

@@ -107,10 +107,23 @@ fn format_float(size: F64, precision: Precision, is_exact: Bool) -> Text {
 fn format_power(exponent: F64, precision: Precision) -> Text {
   require exponent.abs() < scientific_limit
 
-  mantissa = Numeral.of_float(float_exp10(exponent - exponent.floor()))
   known_digits = reliable_digits - digit_count(Int(exponent.abs()))
+  (_, most) = precision.mantissa_digits()
+
+  // A half's exponent is rounded, so it may be just under the true one, but the next float is over
+  // it. That step is too small to reach any other number that's written in the known digits.
+  upper = if most < known_digits { exponent.nextafter(max_float) } else { exponent }
+  mantissa = Numeral.of_float(float_exp10(upper - exponent.floor()))
   numeral = Numeral { ..mantissa, exponent: mantissa.exponent + Int(exponent.floor()) }
   numeral.scientific(precision, known_digits)
+}
+
+// The fewest and the most digits to write before an `e`, if that many are known.
+fn Precision.mantissa_digits(self) -> (Digits, Digits) {
+  match self {
+    :digits(digits) => (1, digits)
+    :decimals(decimals) => (decimals + 1, decimals + 1)
+  }
 }
 
 // The positive number digits * 10^exponent.
@@ -165,11 +178,7 @@ fn Numeral.scientific(self, precision: Precision, known_digits: Digits) -> Text 
 
   claim shows_nonzero(result.bytes)
 
-  (fewest, most) = match precision {
-    :digits(digits) => (1, digits)
-    :decimals(decimals) => (decimals + 1, decimals + 1)
-  }
-
+  (fewest, most) = precision.mantissa_digits()
   rounded = @rounded(min(most, known_digits))
   digits = "{rounded.digits}"
   var end = digits.size

@@ -318,10 +318,21 @@ def wrong_readings(calculator, rng, count):
             yield f"{text} was read as {answer}"
 
 
+def half_beside(top, size, kept):
+    """The half that a size beyond floats may go with, when it's rounded to `kept` digits, if any.
+
+    That half is within the known digits, and its own top is at most a step from this one.
+    """
+    last_place = Decimal(10) ** (size.adjusted() + 1 - kept)
+    half = (size // last_place + Decimal("0.5")) * last_place
+    is_beside = abs(float(abs(half.log10())) - top) <= math.ulp(top)
+    return half if is_beside and kept < 15 - len(str(int(top))) else None
+
+
 def is_rounding(text, value, digits):
     """Whether the text is the value, rounded to the digits that were asked for and are known."""
     *tens, numeral = text.lstrip("-").split("^")
-    printed, size = abs(Decimal(numeral)), Decimal(value.top)
+    printed, size, half = abs(Decimal(numeral)), Decimal(value.top), None
     if len(tens) == abs(value.height):
         kept = max(digits, size.adjusted() + 1) if 1 <= size < 2**53 else digits
         slack = size * UNIT / 2
@@ -329,6 +340,7 @@ def is_rounding(text, value, digits):
         kept = min(digits, 15 - len(str(int(value.top))))
         size = ten_to(-size if value.height == -1 else size)
         slack = size * UNIT * 2
+        half = half_beside(value.top, size, kept)
     else:
         return False
 
@@ -337,7 +349,7 @@ def is_rounding(text, value, digits):
         text.startswith("-") == (value.sign < 0)
         and ("^-" in text) == (value.height < 0 and len(tens) > 0)
         and len(printed.normalize().as_tuple().digits) <= kept
-        and abs(printed - size) <= last_place / 2 + slack
+        and (abs(printed - size) <= last_place / 2 + slack or printed - last_place / 2 == half)
     )
 
 
@@ -364,7 +376,9 @@ def fixed_numerals(value, decimals):
     if value.height != 0 and value.top < 1e14:
         size = ten_to(Decimal(-value.top if value.height == -1 else value.top))
         known = min(decimals, 14 - len(str(int(value.top))))
-        return {to_scientific(size * (1 + units * UNIT), known) for units in (-2, 2)}
+        half = half_beside(value.top, size, known + 1)
+        sizes = [size * (1 - 2 * UNIT), size * (1 + 2 * UNIT), half]
+        return {to_scientific(near, known) for near in sizes if near}
 
     size = Decimal(repr(value.top))
     if not 1e-5 <= value.top < 2**53 or Decimal(to_decimals(size, decimals)) == 0:
