@@ -76,6 +76,30 @@ test "the logarithm of a whole power is whole" {
   }
 }
 
+test "so is that of a whole power beyond floats" {
+  (base_text, exponent) =
+    each(("2", 1701), ("2", -1701), ("5", 443), ("3", 675), ("1.15", 5165), ("3e400", 11))
+
+  base = Magnitude.parse(base_text)
+  expect base.pow(whole(exponent)).value.log(base) == Outcome { value: whole(exponent) }
+}
+
+test "so is that of a power that's read from its true digits" {
+  (base, exponent) = each((2, 1701), (42, 51), (457, 6))
+  power = Magnitude.parse(Integer.from_int(base).pow(exponent).decimal())
+  expect power.log(whole(base)).value == whole(exponent)
+  expect Magnitude(3.5662749213375197e44).log(Magnitude(1.15)).value == whole(734)
+}
+
+test "it's whole if the true logarithm is close enough, though the rounded one isn't" {
+  expect Magnitude(0.9962068322541983).log(Magnitude(0.9998)).value == whole(19)
+}
+
+test "a number that's only near a whole power keeps its logarithm" {
+  expect whole((1 << 45) - 1).log(whole(2)).value < whole(45)
+  expect Magnitude(1.00020001).log(Magnitude(1.0001)).value == Magnitude(1.9999999999993925)
+}
+
 test "a logarithm to a base near 1 keeps its fraction" {
   log = Magnitude(1.0000000021653952).log(Magnitude(1.0000000000000002))
   expect is_about(log.value, 0, 9752072.98944145508)
