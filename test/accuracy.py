@@ -303,6 +303,48 @@ def wrong_answers(calculator, name, rng, count):
             yield f"{' '.join(line)} gave {text}, which is over {units:.0f} units off"
 
 
+def whole_power_operands(rng):
+    """A base and a whole exponent. The power is often near 1, or near a layer's edge."""
+    exponent = rng.choice([rng.randint(1, 30), rng.randint(1, 10**4), int(1e14 ** rng.random())])
+    edge = Decimal(rng.choice([sys.float_info.max, sys.float_info.min]))
+    divisor = exponent ** rng.choice([1, rng.random()])
+    base = rng.choice([
+        positive(rng),
+        Stack.of(rng.randint(2, 1000)),
+        Stack.of(1 + rng.uniform(-0.02, 0.02) / exponent),
+        Stack.of(edge ** (Decimal(1) / exponent)),
+        Stack(1, rng.choice([1, -1]), sys.float_info.max / divisor),
+        Stack(1, rng.choice([2, -2]), rng.uniform(309, 1000)),
+    ])
+    if base == Stack.of(1):
+        return whole_power_operands(rng)
+    return base, signed(rng, Stack.of(exponent))
+
+
+def true_digits(value):
+    """A positive value in 80 digits. If they'd all go to the exponent, it's written as a power."""
+    return f"{value.decimal():e}" if abs(value.log) < 1e17 else f"10^{value.log:e}"
+
+
+def broken_whole_logs(calculator, rng, count):
+    """README.md's promise, for the package's own powers and for those read from the true digits."""
+    cases = [whole_power_operands(rng) for _ in range(count)]
+    lines = [["pow", base.text(), n.text()] for base, n in cases]
+    for base, n in cases:
+        lines.append(["parse", true_digits(Exact(1, base.exact().log * n.sign * int(n.top)))])
+
+    powers = list(zip(ask(calculator, lines), cases * 2, strict=True))
+    answers = ask(calculator, [["log", x, base.text()] for x, (base, _) in powers])
+    for (text, (base, n)), answer in zip(powers, answers, strict=True):
+        x = Stack.read(text)
+        gap = abs(x.exact().log / base.exact().log / (n.sign * int(n.top)) - 1)
+        slack = 2 * UNIT if abs(x.height) >= 2 else 0
+        if gap <= Decimal("1e-14") - slack and Stack.read(answer) != n:
+            yield f"the log of {text} to base {base.text()} gave {answer}, and not {n.text()}"
+        if gap > 48 * UNIT and Stack.read(answer) == n and x.height == base.height == 0:
+            yield f"the log of {text} to base {base.text()} isn't close enough to be {answer}"
+
+
 def any_decimal(rng):
     digits = str(rng.randint(1, 10 ** rng.randint(1, 30)))
     point = rng.randint(0, len(digits))
@@ -420,6 +462,7 @@ def main(seed=1, count=3000):
         wrong = []
         for name in OPERATIONS:
             wrong += wrong_answers(calculator, name, random.Random(f"{seed} {name}"), count)
+        wrong += broken_whole_logs(calculator, random.Random(f"{seed} whole log"), count)
         wrong += wrong_readings(calculator, random.Random(f"{seed} parse"), count)
         wrong += wrong_printings(calculator, random.Random(f"{seed} format"), count)
         wrong += wrong_fixed_printings(calculator, random.Random(f"{seed} format_fixed"), count)

@@ -1,7 +1,8 @@
 import big { Integer }
 import magnitude { Magnitude, Outcome, one, zero }
+import random
 import ./exact { agrees }
-import ./samples { for_edge_pairs, for_pairs, is_about, largest, ten_to, whole }
+import ./samples { any_amount, for_edge_pairs, for_pairs, is_about, largest, rounds, ten_to, whole }
 
 test "whole powers agree with big integers" {
   for base in -30..=30 {
@@ -98,6 +99,18 @@ test "it's whole if the true logarithm is close enough, though the rounded one i
 test "a number that's only near a whole power keeps its logarithm" {
   expect whole((1 << 45) - 1).log(whole(2)).value < whole(45)
   expect Magnitude(1.00020001).log(Magnitude(1.0001)).value == Magnitude(1.9999999999993925)
+}
+
+test "so does any that's three steps from one, in the top float" (seed: Int) {
+  var rng = random.new(seed)
+  for _ in 0..rounds {
+    base = Magnitude(1.5 + 1000.0 * rng.float())
+    power = base.pow(any_amount(edit rng, 1e12)).value.parts()
+    for bits in [power.top.bits() - 3, power.top.bits() + 3] {
+      value = Magnitude.tower(power.layers, F64.from_bits(bits))
+      expect value.log(base).value == value.log10().div(base.log10()).value
+    }
+  }
 }
 
 test "a logarithm to a base near 1 keeps its fraction" {
