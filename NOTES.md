@@ -16,12 +16,14 @@
 10. Only zero prints as zero.
 11. If my prices are whole and total under 2^53, exactly that much money buys them all, and 1 less doesn't. Prices are whole by the ratio as I wrote it, which is its shortest digits.
 12. A printed half rounds away from zero, beyond floats as within them, if it's written within the known digits.
+13. A whole power has a whole logarithm, beyond floats as within them, if the true logarithm is within a part in 10^14 of it, and the exponent is at most 10^14 in size.
 
 ## Other rules
 - An operation that loses an operand doesn't fail, since a growing total outruns its small terms in normal use. It names the operand beside the value.
 - A lost operand needn't be small. High in the stack, `x * x` is `x`, and that's reported in the same way: an operand is negligible whenever it should have changed the result's size and didn't.
 - A base, or the number in a logarithm, enters through its log10, so 10 and 0.1 are the ones that change nothing. Any other is negligible if the result has the size that 10 in its place would give. `pow` only reports that of a result beyond floats, so 10.000000000000002^0.001 names nothing, though it equals 10^0.001.
-- When a whole power rounds to a logarithm's number, the logarithm is made whole only if that moves it by under a part in 10^14. Always doing so would drop real fractions with a base very near 1.
+- In a logarithm, a power is that of the base as it's stored, and not as it was written. If two whole powers round to the number, the logarithm is the nearer exponent.
+- The logarithm of what `pow` gives is also made whole if only its rounded value is within a part in 10^14, so that of 1.0001^12 is 12. Always doing so would drop real fractions with a base very near 1.
 - 0^0 is 1.
 - A negative number's power fails if the exponent is a fraction, or is 2^53 or more in size, since a rounded exponent could give the wrong sign. So does the sum of that many alternating terms, unless it has converged.
 - A fraction's factorial is gamma(x + 1). A negative number has none.

@@ -83,6 +83,20 @@ fn Wide.times(self, other: Wide) -> Wide? {
   if wide.high.is_finite() { wide } else { none }
 }
 
+// It may return none if the power's square overflows.
+fn Wide.raised(self, exponent: Int) -> Wide? {
+  var power = Wide.of(1.0), square = self, left = exponent
+  while left > 0 {
+    decreases left
+
+    if left % 2 == 1 { power = try power.times(square) }
+    square = try square.times(square)
+    left /= 2
+  }
+
+  power
+}
+
 fn Wide.over(self, divisor: F64) -> Wide {
   high = @high / divisor
   remainder = high.mul_add(-divisor, @high) + @low

@@ -5,6 +5,9 @@ part of magnitude
 const ten: Magnitude = Magnitude { sign: 1, level: 0, key: 10.0 }
 const tenth: Magnitude = Magnitude { sign: 1, level: 0, key: 0.1 }
 
+// A logarithm is only made whole if the true one is within this fraction of the whole number.
+const max_log_correction = 1e-14
+
 // Returns self^exponent, where 0^0 is 1. If self is negative, the exponent has to be whole and
 // under 2^53 in size, since the result's sign depends on its last digit.
 //
@@ -65,8 +68,8 @@ pub fn Magnitude.ln(self) -> Magnitude fails Problem {
   if @is_plain() { from_finite(float_ln(@key)) } else { product(@exponent(), from_finite(ln_10)) }
 }
 
-// Returns the logarithm to `base`. If self is a whole power of the base, and both are floats, the
-// result is exactly that whole number.
+// Returns the logarithm to `base`. If self is a whole power of the base, with an exponent of up
+// to 10^14 in size, and the true logarithm is within a part in 10^14 of that, it's the exponent.
 //
 // An operand is negligible if the result has the size that 10 or 0.1 in its place would give.
 pub fn Magnitude.log(self, base: Magnitude) -> Outcome fails Problem {
@@ -96,14 +99,67 @@ pub fn Magnitude.log(self, base: Magnitude) -> Outcome fails Problem {
 
 // Corrects a rounded logarithm, if self is a whole power of the base.
 fn Magnitude.whole_if_exact(self, base: Magnitude, log: Magnitude) -> Magnitude {
+  require self > zero, base > zero
+
   claim (result == zero) == (log == zero)
 
-  if not (@is_plain() and base.is_plain()) { return log }
+  if not log.is_plain() { return log }
 
-  // With a base very near 1, a whole power can round to self although the logarithm isn't whole.
-  nearest = log.key.round()
-  is_close = is_normal(nearest) and nearest.is_near(log.key, 1e-14 * nearest.abs())
-  if is_close and base.key.pow(nearest) == @key { from_finite(nearest) } else { log }
+  // Dividing an exponent that's beyond floats by one that isn't keeps too few digits for this.
+  estimate = if @layers() == 2 and base.layers() == 1 {
+    F64(log.sign) * float_exp10(@top() - 308.0) * (1e308 / base.top())
+  } else {
+    log.key
+  }
+
+  // A power's logarithm can be far from whole, with a base very near 1 or in a tall stack. This
+  // first test of that leaves room for rounding.
+  nearest = estimate.round()
+  tolerance = max_log_correction * nearest.abs()
+  if not is_normal(nearest) or not nearest.is_near(estimate, 2.0 * tolerance) { return log }
+
+  // Read from its true digits, a power can be two steps from the one that's worked out here.
+  exponent = from_finite(nearest)
+  power = positive_power(base, exponent) catch _ { return log }
+  if not (-2 <= step_number(self) - step_number(power) <= 2) { return log }
+
+  // Near 1, powers fall on both sides of the tolerance, and the rounded logarithm can be on the
+  // wrong one. It's only trusted to accept what `pow` itself gives.
+  is_close = nearest.is_near(estimate, tolerance)
+  is_whole = if 0.5 < @key < 2.0 {
+    (is_close and self == power) or has_log_near(@key, base.key, nearest)
+  } else {
+    is_close
+  }
+
+  if is_whole { exponent } else { log }
+}
+
+// Whether the true logarithm of a number near 1 is within `max_log_correction` of `exponent`.
+fn has_log_near(number: F64, base: F64, exponent: F64) -> Bool {
+  times = exponent.abs().to_int() else return false
+  power = Wide.of(base).raised(times) else return false
+
+  // This is the number over the true power, less 1, which is also the gap between their logarithms.
+  gap = if exponent > 0.0 {
+    ((number - power.high) - power.low) / power.high
+  } else {
+    number.mul_add(power.high, -1.0) + number * power.low
+  }
+
+  gap.abs() <= max_log_correction * number.ln().abs()
+}
+
+// Numbers the positive values in order, so that neighbors differ by 1, even across a layer's edge.
+fn step_number(size: Magnitude) -> i128 {
+  if size.is_plain() { return floats_between(min_float, size.top()) }
+
+  lower_layers = (size.layers() - 1) * ranks_per_layer
+  if size.is_tiny() {
+    return -1 - lower_layers - floats_between(min_reciprocal_top, size.top())
+  }
+
+  floats_between(min_float, max_float) + 1 + lower_layers + floats_between(min_top, size.top())
 }
 
 // Returns self!, which for a fraction is gamma(self + 1).

@@ -246,7 +246,9 @@ def two_units(_answer, *_operands):
 def log_units(answer, a, base):
     if answer.height == a.height == base.height == 0 and answer.top.is_integer():
         whole_power = power(base.exact(), answer.exact())
-        if abs(whole_power.log - a.exact().log) * LN_10 <= UNIT:
+        # The power is rounded, and a value within two steps of it may get the same answer.
+        steps = UNIT + 2 * Decimal(math.ulp(a.top)) / Decimal(a.top)
+        if abs(whole_power.log - a.exact().log) * LN_10 <= steps:
             return 48
     return 2
 
@@ -336,12 +338,17 @@ def broken_whole_logs(calculator, rng, count):
     powers = list(zip(ask(calculator, lines), cases * 2, strict=True))
     answers = ask(calculator, [["log", x, base.text()] for x, (base, _) in powers])
     for (text, (base, n)), answer in zip(powers, answers, strict=True):
-        x = Stack.read(text)
-        gap = abs(x.exact().log / base.exact().log / (n.sign * int(n.top)) - 1)
+        x, given = Stack.read(text), Stack.read(answer)
+        log = x.exact().log / base.exact().log
+        gap = abs(log / (n.sign * int(n.top)) - 1)
         slack = 2 * UNIT if abs(x.height) >= 2 else 0
-        if gap <= Decimal("1e-14") - slack and Stack.read(answer) != n:
+
+        # With an exponent near 10^14, the next power can round to x too, and be as near.
+        is_whole = given.height == 0 and given.top.is_integer()
+        is_nearest = is_whole and abs(Decimal(answer) - log) <= Decimal("0.5") + 2 * UNIT * abs(log)
+        if gap <= Decimal("1e-14") - slack and not is_nearest:
             yield f"the log of {text} to base {base.text()} gave {answer}, and not {n.text()}"
-        if gap > 48 * UNIT and Stack.read(answer) == n and x.height == base.height == 0:
+        if gap > 48 * UNIT and given == n and x.height == base.height == 0:
             yield f"the log of {text} to base {base.text()} isn't close enough to be {answer}"
 
 

@@ -96,6 +96,17 @@ test "it's whole if the true logarithm is close enough, though the rounded one i
   expect Magnitude(0.9962068322541983).log(Magnitude(0.9998)).value == whole(19)
 }
 
+test "or if the rounded one is, for a power that pow gives" {
+  expect Magnitude(1.0001).pow(whole(12)).value.log(Magnitude(1.0001)).value == whole(12)
+}
+
+test "if two powers round to the number, it's the nearer exponent" {
+  base = Magnitude(F64(1).nextafter(0.0))
+  power = base.pow(whole(-82_266_136_797_127)).value
+  expect power == base.pow(whole(-82_266_136_797_128)).value
+  expect power.log(base).value == whole(-82_266_136_797_128)
+}
+
 test "a number that's only near a whole power keeps its logarithm" {
   expect whole((1 << 45) - 1).log(whole(2)).value < whole(45)
   expect Magnitude(1.00020001).log(Magnitude(1.0001)).value == Magnitude(1.9999999999993925)
