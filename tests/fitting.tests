@@ -37,6 +37,12 @@ test "a buyer with exactly enough isn't refused" {
   expect series_of(10_000.0, 0.9).terms_within(whole(40_951)) == :terms(whole(5))
 }
 
+test "nor is one whose money is spelled differently from the price" {
+  (price, money) = each(("300e400", "3e402"), ("150e1000", "1.5e1002"))
+  series = Series { first: Magnitude.parse(price), ratio: Magnitude(1.15) }
+  expect series.terms_within(Magnitude.parse(money)) == :terms(one)
+}
+
 test "a sum's own terms fit it, and the last doesn't fit anything less" {
   series = series_of(each(0.1, 15.0), each(0.99, 1.0, 1.0000001, 1.07, 1.15, 3.0))
   for count in 1..600 {

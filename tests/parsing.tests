@@ -37,6 +37,17 @@ test "thousands of zeros don't move a number's point" {
   expect Magnitude.parse("1{zeros}e-{zeros.size + 400}") == ten_to(-400.0)
 }
 
+test "two spellings of one number are equal beyond floats" {
+  (a, b) = each(("300e400", "3e402"), ("125e-400", "1.25e-398"), ("10^300e400", "10^3e402"))
+
+  expect Magnitude.parse(a) == Magnitude.parse(b)
+  expect Magnitude.parse(a).sub(Magnitude.parse(b)).value == zero
+}
+
+test "zeros that the exponent cancels don't cost a number its digits" {
+  expect Magnitude.parse("25" + "0".repeat(100_000) + "e-99601") == Magnitude.parse("2.5e400")
+}
+
 test "a stack of tens is brought to its normal form" {
   expect Magnitude.parse("10^2") == whole(100)
   expect Magnitude.parse("-10^-10^2") == Magnitude(-1e-100)
