@@ -1,6 +1,6 @@
 import big { Integer }
 import magnitude { Digits, Magnitude, one, zero }
-import random
+import random { Rng }
 import ./exact { agrees }
 import ./samples { any_nonzero, edges, inverse_tower, is_about, rounds, ten_to, whole }
 
@@ -46,6 +46,38 @@ test "two spellings of one number are equal beyond floats" {
 
 test "zeros that the exponent cancels don't cost a number its digits" {
   expect Magnitude.parse("25" + "0".repeat(100_000) + "e-99601") == Magnitude.parse("2.5e400")
+}
+
+// Writes digits * 10^exponent, with the point anywhere and any number of zeros around the digits.
+fn any_spelling(edit rng: Rng, digits: Str, exponent: Int) -> Text {
+  most_zeros = Int(10).pow(rng.below(4))
+  (leading, trailing) = (rng.below(most_zeros), rng.below(most_zeros))
+  padded = "0".repeat(leading) + digits + "0".repeat(trailing)
+  point = rng.between(0, padded.size)
+  written = exponent - trailing + (padded.size - point)
+  "{padded[..point]}.{padded[point..]}e{written.zero_pad(rng.below(20))}"
+}
+
+test "how a number is spelled doesn't change its value" (seed: Int) {
+  var rng = random.new(seed)
+  for _ in 0..rounds {
+    var digits = "{rng.between(1, 9)}"
+    for _ in 0..rng.below(25) { digits.add_int(rng.below(10)) }
+
+    // Some are at the ends of the floats, and some have the longest exponent that's promised.
+    size = match rng.below(4) {
+      0 => rng.between(280, 340)
+      1 => rng.below(2000)
+      2 => 999_999_999_999_999 - rng.below(1000)
+      else => rng.below(Int(10).pow(rng.between(1, 15)))
+    }
+
+    exponent = if rng.chance(0.5) { size } else { -size }
+    for prefix in ["", "-", "10^", "-10^-", "(10^)^7 "] {
+      spelling = prefix + any_spelling(edit rng, digits, exponent)
+      expect Magnitude.parse(spelling) == Magnitude.parse("{prefix}{digits}e{exponent}")
+    }
+  }
 }
 
 test "a stack of tens is brought to its normal form" {
