@@ -17,6 +17,7 @@
 11. If my prices are whole and total under 2^53, exactly that much money buys them all, and 1 less doesn't. Prices are whole by the ratio as I wrote it, which is its shortest digits.
 12. A printed half rounds away from zero, beyond floats as within them, if it's written within the known digits.
 13. A whole power has a whole logarithm, beyond floats as within them, if the true logarithm is within a part in 10^14 of it, and the exponent is at most 10^14 in size.
+14. How I spell a number doesn't change its value, if its exponent has at most 15 digits.
 
 ## Other rules
 - An operation that loses an operand doesn't fail, since a growing total outruns its small terms in normal use. It names the operand beside the value.

@@ -6,7 +6,8 @@ part of magnitude
 type Run { sign: Sign, tens: Layers }
 
 // Reads a decimal number with an exponent of any length, such as `-12.5` or `4.02e2567`. Any number
-// of `10^` or `(10^)^7 ` may come before it, each with its own sign.
+// of `10^` or `(10^)^7 ` may come before it, each with its own sign. Every spelling of a number
+// gives the same value, for exponents of up to 15 digits.
 pub fn Magnitude.parse(text: Str) -> Magnitude fails Problem {
   claim never panics except [assumption_failed]
 
@@ -48,22 +49,27 @@ fn read_decimal(text: Str) -> Magnitude fails Problem {
   if text.to_float() is some(number) and is_normal(number) { return from_finite(number) }
   if digits.bytes.all(digit => digit == '0') { return zero }
 
-  exponent = read_whole(exponent_digits).times_sign(exponent_sign)
-  ten_to_outside_floats(sum(exponent, from_finite(digits_log10(digits, whole.size))))
+  // The whole numbers are added first. That's exact, so it doesn't matter where the point was.
+  (place, mantissa_log) = place_and_log(digits, whole.size)
+  exponent = sum(read_whole(exponent_digits).times_sign(exponent_sign), from_finite(place))
+  ten_to_outside_floats(sum(exponent, from_finite(mantissa_log)))
 }
 
 fn read_whole(digits: Str) -> Magnitude {
   if digits.to_float() is some(number) { return from_finite(number) }
-  outside_floats(digits_log10(digits, digits.size))
+
+  (place, mantissa_log) = place_and_log(digits, digits.size)
+  outside_floats(place + mantissa_log)
 }
 
-// The logarithm of the number that these digits spell, with a point after `whole_size` of them.
-fn digits_log10(digits: Str, whole_size: Size) -> F64 {
-  claim result.is_finite()
+// Takes the number that these digits spell, with a point after `whole_size` of them, as
+// mantissa * 10^place. It returns the place, and the mantissa's logarithm.
+fn place_and_log(digits: Str, whole_size: Size) -> (F64, FloatLog) {
+  claim result.0.abs() <= 1e20
 
   significant = digits.trim_start_chars("0")
   leading_zeros = digits.size - significant.size
-  F64(whole_size - leading_zeros - 1) + float_log10(read_mantissa(significant))
+  (F64(whole_size - leading_zeros - 1), float_log10(read_mantissa(significant)))
 }
 
 fn split_sign(text: Str) -> (Sign, Str) {
