@@ -99,9 +99,9 @@ pub fn Magnitude.log(self, base: Magnitude) -> Outcome fails Problem {
 
 // Corrects a rounded logarithm, if self is a whole power of the base.
 fn Magnitude.whole_if_exact(self, base: Magnitude, log: Magnitude) -> Magnitude {
-  require self > zero, base > zero
+  require self > zero, base > zero, log != zero
 
-  claim (result == zero) == (log == zero)
+  claim result != zero
 
   if not log.is_plain() { return log }
 
