@@ -103,7 +103,8 @@ fn Magnitude.whole_if_exact(self, base: Magnitude, log: Magnitude) -> Magnitude 
 
   claim result != zero
 
-  if not log.is_plain() { return log }
+  // From 2^53 on, it's already whole.
+  if not log.is_plain() or log.top() >= max_exact { return log }
 
   // Dividing an exponent that's beyond floats by one that isn't keeps too few digits for this.
   estimate = if @layers() == 2 and base.layers() == 1 {

@@ -124,6 +124,11 @@ test "so does any that's three steps from one, in the top float" (seed: Int) {
   }
 }
 
+test "a logarithm that's too large to have a fraction isn't corrected" {
+  (value, base) = (Magnitude.tower(2, 308.25711828567876), ten_to(631.3335363640183))
+  expect value.log(base).value == value.log10().div(base.log10()).value
+}
+
 test "a logarithm to a base near 1 keeps its fraction" {
   log = Magnitude(1.0000000021653952).log(Magnitude(1.0000000000000002))
   expect is_about(log.value, 0, 9752072.98944145508)
