@@ -1,7 +1,7 @@
 # Notes
 
 ## Open questions about the spec
-- Should `format_fixed` pad with zeros where the digits aren't known? The ticket asks for up to 15 decimals of any value, and rule 7 allows no more digits than are known. Rule 7 is kept, so just those values get fewer decimals: with two, 10^3638334640024.1 prints as `1.3e3638334640024`, since `1.30` would be wrong and `1.26` isn't known.
+- Should a logarithm's base be taken as it's written, as a series' ratio is? The ticket's case for 1.15^734 is the power of the float, so the base is taken as it's stored. So 1.771561, which is 1.1^6 on paper but is over two steps from the float's power, has a log of 5.999999999999995 to base 1.1.
 
 ## Rules that must always hold
 1. A value has one form, so two values are equal exactly when they're the same number.
@@ -10,7 +10,7 @@
 4. If an operand was too small to affect the result, I'm told which one. If it did affect the result, I'm not. The rules below say what counts as lost, and `terms_within` gives no report.
 5. I never get an infinity, a NaN or a crash. An operation that has no answer fails, and says why.
 6. The terms that I'm told fit a limit never have a `sum` over that limit. That's the rounded sum that the package gives, so paying it never overdraws. From 2^53 on, their true sum can be over by a rounding: 3002399751580331 threes fit 2^53, and are 1 more.
-7. What's printed is the value, rounded, with no more digits than are known.
+7. What's printed is the value, rounded, with no more digits than are known. Those go by the value's size, and not by how it was reached.
 8. Every count from `choose`, `arrange` or `split` is a whole number, and it's exactly right whenever the true count is under 2^53. A true count of 2^53 or more never comes out under 2^53.
 9. The same question has the very same count, however it's put. The order of the groups doesn't matter. For n under 2^53, choosing k, choosing n - k, and splitting into groups of k and n - k are all equal.
 10. Only zero prints as zero.
@@ -23,7 +23,7 @@
 - An operation that loses an operand doesn't fail, since a growing total outruns its small terms in normal use. It names the operand beside the value.
 - A lost operand needn't be small. High in the stack, `x * x` is `x`, and that's reported in the same way: an operand is negligible whenever it should have changed the result's size and didn't.
 - A base, or the number in a logarithm, enters through its log10, so 10 and 0.1 are the ones that change nothing. Any other is negligible if the result has the size that 10 in its place would give. `pow` only reports that of a result beyond floats, so 10.000000000000002^0.001 names nothing, though it equals 10^0.001.
-- In a logarithm, a power is that of the base as it's stored, and not as it was written. If two whole powers round to the number, the logarithm is the nearer exponent.
+- If two whole powers round to the same number, its logarithm is the nearer exponent.
 - The logarithm of what `pow` gives is also made whole if only its rounded value is within a part in 10^14, so that of 1.0001^12 is 12. Always doing so would drop real fractions with a base very near 1.
 - 0^0 is 1.
 - A negative number's power fails if the exponent is a fraction, or is 2^53 or more in size, since a rounded exponent could give the wrong sign. So does the sum of that many alternating terms, unless it has converged.

@@ -1,4 +1,5 @@
 # Reviews
+The four bugs below have since been mended, and so have the sums of whole terms. The owner settled the other questions as the package behaved, and README.md gives those limits.
 
 ## 2027-01-09, of eef05a2
 Two bugs were found, and neither is mended. Both were seen from a separate program that adds the package.

@@ -108,6 +108,15 @@ test "a float stops at 17 digits, unless it's a whole number, which is exact" {
   expect whole((1 << 53) - 1).format_fixed(15) == "9007199254740991.000000000000000"
 }
 
+test "decimals are padded from a float's shortest digits" {
+  expect Magnitude(600000000000000.25).format_fixed(2) == "600000000000000.20"
+}
+
+test "the known digits go by a value's size, and not by how it was reached" {
+  x = ten_to(1e15)
+  expect "{x.mul(whole(3)).value.div(x).value}" == "3.16228"
+}
+
 // The text has to read back with the value's sign, so only zero reads as zero. It also has to be
 // what the old way prints with as many significant digits, apart from the zeros at the end.
 fn check_text(value: Magnitude, decimals: Decimals) {
