@@ -1,9 +1,7 @@
 import magnitude { Magnitude, Series, one, zero }
 import random
-import ./samples { any_positive, is_about, largest, positive_edges, rounds, ten_to, whole }
-
-fn series_of(first: F64, ratio: F64) -> Series {
-  Series { first: Magnitude(first), ratio: Magnitude(ratio) }
+import ./samples {
+  any_positive, is_about, largest, positive_edges, rounds, series_of, ten_to, whole,
 }
 
 // Buys one term at a time, in integers.

@@ -1,9 +1,9 @@
 import magnitude { Magnitude, Outcome, one, zero }
-import ./samples { for_edge_pairs, for_pairs, inverse_tower, is_about, largest, ten_to, whole }
+import ./samples {
+  ExactInt, for_edge_pairs, for_pairs, inverse_tower, is_about, largest, ten_to, whole,
+}
 
-type Exact = Int where -(1 << 53) <= it <= 1 << 53
-
-test "products of whole numbers are exact while they fit" (a: Exact, shrink: u32) {
+test "products of whole numbers are exact while they fit" (a: ExactInt, shrink: u32) {
   if a == 0 { return }
 
   // The largest factor that fits is the one that's most likely to be rounded.

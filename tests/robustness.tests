@@ -1,6 +1,6 @@
 // The other tests choose operands that have an answer. These try any, and a panic fails them.
 import magnitude { Magnitude, Series, zero }
-import ./samples { amounts, edges, for_edge_pairs, for_pairs }
+import ./samples { amounts, for_edge_pairs, for_pairs }
 
 fn expect_readable(value: Magnitude) {
   expect Magnitude.parse(value.exact_text()) == value
@@ -27,7 +27,7 @@ test "every operation on random values gives a value or fails" (seed: Int) {
 }
 
 test "every series of edge cases has a sum or fails" {
-  counts = edges().filter(count => count.sign >= 0 and count.is_whole())
+  counts = amounts()
   for_edge_pairs((first, ratio) => {
     for count in counts {
       _ = Series { first, ratio }.sum(count) catch problem {

@@ -1,8 +1,11 @@
 // Values for the tests to try, made only with the calls that a user has.
-import magnitude { Magnitude, Problem }
+import magnitude { Magnitude, Problem, Series }
 import random { Rng }
 
 pub const rounds = 200
+
+// The whole numbers that fit a float's digits.
+pub type ExactInt = Int where -(1 << 53) <= it <= 1 << 53
 
 pub fn whole(number: Int) -> Magnitude { Magnitude.from_int(number) }
 
@@ -15,6 +18,10 @@ pub fn inverse_tower(layers: Int, top: F64) -> Magnitude {
 }
 
 pub fn largest() -> Magnitude { Magnitude.tower(Int.max_value(), F64.max_value()) }
+
+pub fn series_of(first: F64, ratio: F64) -> Series {
+  Series { first: Magnitude(first), ratio: Magnitude(ratio) }
+}
 
 // Positive values in rising order, at both ends of each kind of layer and around 1 and 2^53.
 pub fn positive_edges() -> List<Magnitude> {
@@ -54,7 +61,7 @@ pub fn edges() -> List<Magnitude> {
   positives.reversed().map(value => value.negated()) + [magnitude.zero] + positives
 }
 
-// The edges that can be a number of things.
+// The edges that can be a number of things, or a count of terms.
 pub fn amounts() -> List<Magnitude> {
   edges().filter(value => value.sign >= 0 and value.is_whole())
 }

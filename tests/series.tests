@@ -3,10 +3,9 @@ import magnitude { Magnitude, Outcome, Series, one, zero }
 import random
 import ./exact { agrees }
 import ./samples {
-  any_positive, are_close, for_edge_pairs, is_about, largest, positive_edges, rounds, ten_to, whole,
+  any_positive, are_close, for_edge_pairs, is_about, largest, positive_edges, rounds, series_of,
+  ten_to, whole,
 }
-
-fn unit(ratio: F64) -> Series { Series { first: one, ratio: Magnitude(ratio) } }
 
 test "sums of whole terms agree with big integers" {
   first = each(1, -3, 1_000_003)
@@ -46,23 +45,19 @@ test "whole terms have an exact sum, whatever fraction their ratio is" {
   }
 }
 
-fn sum_of(first: Int, ratio: F64, count: Int) -> Magnitude {
-  Series { first: whole(first), ratio: Magnitude(ratio) }.sum(whole(count)).value
-}
-
 test "terms that are whole with the ratio as it's written have an exact sum" {
-  expect sum_of(100, 1.07, 2) == whole(207)
-  expect sum_of(100, 1.1, 3) == whole(331)
-  expect sum_of(400, 1.15, 3) == whole(1389)
-  expect sum_of(10_000, 0.9, 5) == whole(40_951)
+  expect series_of(100.0, 1.07).sum(whole(2)).value == whole(207)
+  expect series_of(100.0, 1.1).sum(whole(3)).value == whole(331)
+  expect series_of(400.0, 1.15).sum(whole(3)).value == whole(1389)
+  expect series_of(10_000.0, 0.9).sum(whole(5)).value == whole(40_951)
 }
 
 test "an alternating sum under 2^53 is exact, though its last term is over 2^53" {
-  expect sum_of(1 << 51, -1.125, 18) == whole(-7_769_425_693_383_361)
+  expect series_of(F64(1 << 51), -1.125).sum(whole(18)).value == whole(-7_769_425_693_383_361)
 }
 
 test "4 - 3 is exactly 1, though the ratio between them is a fraction" {
-  expect Series { first: whole(4), ratio: Magnitude(-0.75) }.sum(whole(2)) == Outcome { value: one }
+  expect series_of(4.0, -0.75).sum(whole(2)) == Outcome { value: one }
 }
 
 test "sums of fractions agree with exact fractions" {
@@ -70,7 +65,7 @@ test "sums of fractions agree with exact fractions" {
   scale = 1 << 40
   for numerator in [scale + 1, scale - 1, scale / 3, scale * 23 / 20, scale * 9 / 10, 5] {
     for signed in [numerator, -numerator] {
-      series = unit(F64(signed) / F64(scale))
+      series = series_of(1.0, F64(signed) / F64(scale))
 
       // The sum so far is total / denominator.
       var total = Integer.from_int(1), denominator = Integer.from_int(1)
@@ -122,13 +117,17 @@ fn stride(count: Int) -> Int { max(count >> 52, 1) }
 
 test "a positive term never lowers a sum where the formula takes over from adding" {
   for step in 0..3000 {
-    for count in 62..84 { check_rising(unit(0.55 + F64(step) / 30_000.0), count) }
+    for count in 62..84 {
+      check_rising(series_of(1.0, 0.55 + F64(step) / 30_000.0), count)
+    }
   }
 }
 
 test "nor where the terms that are added reach what they converge to" {
   for thousandths in 1..650 {
-    for count in 0..84 { check_rising(unit(F64(thousandths) / 1000.0), count) }
+    for count in 0..84 {
+      check_rising(series_of(1.0, F64(thousandths) / 1000.0), count)
+    }
   }
 }
 
@@ -152,7 +151,7 @@ test "nor where a very slow series reaches the end of the floats" (seed: Int) {
   for _ in 0..rounds {
     ratio = 1.0 + F64(rng.between(1, 2000)) * F64.epsilon()
     first = F64(10).pow(-3.0 * rng.float())
-    series = Series { first: Magnitude(first), ratio: Magnitude(ratio) }
+    series = series_of(first, ratio)
 
     // The power leaves the floats, and so do the sum from 1 and the sum from `first`.
     for factor in [1.0, ratio - 1.0, (ratio - 1.0) / first] {
@@ -172,19 +171,19 @@ test "nor in a random series" (seed: Int) {
 }
 
 test "a sum that's a float keeps its digits, though a power of its ratio isn't one" {
-  expect unit(-2.0).sum(whole(1025)).value == Magnitude(1.1984620899082105e308)
+  expect series_of(1.0, -2.0).sum(whole(1025)).value == Magnitude(1.1984620899082105e308)
 
-  doubling = Series { first: Magnitude(F64(2).powi(-1000)), ratio: whole(2) }
+  doubling = series_of(F64(2).powi(-1000), 2.0)
   expect doubling.sum(whole(1030)).value == whole(1 << 30)
   expect doubling.terms_within(Magnitude(1073741823.9999)) == :terms(whole(1029))
 }
 
 test "the count can be beyond floats" {
   count = ten_to(400.0)
-  expect is_about(unit(2.0).sum(count).value, 2, 399.478609772345675)
-  expect unit(1.0).sum(count).value == count
-  expect unit(0.5).sum(each(count, largest())).value == whole(2)
-  expect unit(-0.25).sum(count).value == Magnitude(0.8)
+  expect is_about(series_of(1.0, 2.0).sum(count).value, 2, 399.478609772345675)
+  expect series_of(1.0, 1.0).sum(count).value == count
+  expect series_of(1.0, 0.5).sum(each(count, largest())).value == whole(2)
+  expect series_of(1.0, -0.25).sum(count).value == Magnitude(0.8)
 }
 
 test "the ratio can be beyond floats" {
@@ -205,10 +204,11 @@ test "a first term that cancels a tall ratio doesn't cancel its square too" {
 }
 
 test "a term that's too small is reported, by the end that it's at" {
-  expect unit(each(2.0, 0.5, 1.0, -1.0, 0.0, -0.5)).sum(whole(each(0, 1, 2, 50))).negligible is none
-  expect unit(2.0).sum(whole(60)).negligible == :left
-  expect unit(0.5).sum(whole(60)).negligible == :right
-  expect unit(1.0).sum(Magnitude(1e20)).negligible == :right
+  ratio = each(2.0, 0.5, 1.0, -1.0, 0.0, -0.5)
+  expect series_of(1.0, ratio).sum(whole(each(0, 1, 2, 50))).negligible is none
+  expect series_of(1.0, 2.0).sum(whole(60)).negligible == :left
+  expect series_of(1.0, 0.5).sum(whole(60)).negligible == :right
+  expect series_of(1.0, 1.0).sum(Magnitude(1e20)).negligible == :right
 
   huge = Magnitude.tower(2, 400.0)
   expect Series { first: huge, ratio: Magnitude(0.5) }.sum(whole(2))
@@ -218,9 +218,10 @@ test "a term that's too small is reported, by the end that it's at" {
 }
 
 test "a sum that has no answer fails" {
-  expect unit(2.0).sum(each(whole(-1), Magnitude(2.5), ten_to(-400.0))) fails :invalid_count
-  expect unit(each(-1.0, -2.0)).sum(Magnitude(1e20)) fails :sign_unknown
-  expect unit(2.0).sum(largest()) fails :too_many_layers
+  invalid = each(whole(-1), Magnitude(2.5), ten_to(-400.0))
+  expect series_of(1.0, 2.0).sum(invalid) fails :invalid_count
+  expect series_of(1.0, each(-1.0, -2.0)).sum(Magnitude(1e20)) fails :sign_unknown
+  expect series_of(1.0, 2.0).sum(largest()) fails :too_many_layers
 }
 
 test "no terms add up to zero, and one adds up to itself" {

@@ -1,9 +1,7 @@
 import magnitude { Magnitude, Outcome, one, zero }
-import ./samples { for_edge_pairs, for_pairs, inverse_tower, is_about, ten_to, whole }
+import ./samples { ExactInt, for_edge_pairs, for_pairs, inverse_tower, is_about, ten_to, whole }
 
-type Exact = Int where -(1 << 53) <= it <= 1 << 53
-
-test "sums of whole numbers are exact while they fit" (a: Exact, b: Exact) {
+test "sums of whole numbers are exact while they fit" (a: ExactInt, b: ExactInt) {
   if (a + b).abs() <= 1 << 53 {
     expect whole(a).add(whole(b)) == Outcome { value: whole(a + b) }
   }
