@@ -27,14 +27,6 @@ test "whole terms fit as they do when they're bought one at a time" {
   }
 }
 
-test "a buyer with exactly enough isn't refused" {
-  expect series_of(100.0, 1.07).terms_within(whole(207)) == :terms(whole(2))
-  expect series_of(100.0, 1.07).terms_within(whole(206)) == :terms(one)
-  expect series_of(100.0, 1.1).terms_within(whole(331)) == :terms(whole(3))
-  expect series_of(100.0, 1.1).terms_within(whole(330)) == :terms(whole(2))
-  expect series_of(10_000.0, 0.9).terms_within(whole(40_951)) == :terms(whole(5))
-}
-
 test "nor is one whose money is spelled differently from the price" {
   (price, money) = each(("300e400", "3e402"), ("150e1000", "1.5e1002"))
   series = Series { first: Magnitude.parse(price), ratio: Magnitude(1.15) }

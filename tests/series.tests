@@ -1,63 +1,9 @@
 import big { Integer }
 import magnitude { Magnitude, Outcome, Series, one, zero }
 import random
-import ./exact { agrees }
 import ./samples {
   any_positive, are_close, for_edge_pairs, is_about, largest, positive_edges, rounds, series_of,
   ten_to, whole,
-}
-
-test "sums of whole terms agree with big integers" {
-  first = each(1, -3, 1_000_003)
-  for ratio in [-94_906_265, -10, -3, -2, -1, 0, 1, 2, 3, 7, 10, 94_906_265] {
-    series = Series { first: whole(first), ratio: whole(ratio) }
-    var term = Integer.from_int(first), total = Integer.from_int(0)
-    for count in 0..400 {
-      expect agrees(series.sum(whole(count)).value, total)
-      total = total.add(term)
-      term = term.mul_int(ratio)
-    }
-  }
-}
-
-// Follows a series for as long as its terms are whole, and they and their sum fit a float's digits.
-fn check_whole_terms(numerator: Int, denominator: Int, first: Int) {
-  series = Series { first: whole(first), ratio: Magnitude(F64(numerator) / F64(denominator)) }
-  var term = first, total = first
-  for count in 1..=60 {
-    expect series.sum(whole(count)).value == whole(total)
-    if term % denominator != 0 { return }
-
-    term = term / denominator * numerator
-    total += term
-    if max(term.abs(), total.abs()) > 1 << 53 { return }
-  }
-}
-
-test "whole terms have an exact sum, whatever fraction their ratio is" {
-  for denominator in [2, 4, 8, 16, 128] {
-    for numerator in -3 * denominator..=3 * denominator {
-      for twos in 0..=50 {
-        check_whole_terms(numerator, denominator, 1 << twos)
-        check_whole_terms(numerator, denominator, -7 << twos)
-      }
-    }
-  }
-}
-
-test "terms that are whole with the ratio as it's written have an exact sum" {
-  expect series_of(100.0, 1.07).sum(whole(2)).value == whole(207)
-  expect series_of(100.0, 1.1).sum(whole(3)).value == whole(331)
-  expect series_of(400.0, 1.15).sum(whole(3)).value == whole(1389)
-  expect series_of(10_000.0, 0.9).sum(whole(5)).value == whole(40_951)
-}
-
-test "an alternating sum under 2^53 is exact, though its last term is over 2^53" {
-  expect series_of(F64(1 << 51), -1.125).sum(whole(18)).value == whole(-7_769_425_693_383_361)
-}
-
-test "4 - 3 is exactly 1, though the ratio between them is a fraction" {
-  expect series_of(4.0, -0.75).sum(whole(2)) == Outcome { value: one }
 }
 
 test "sums of fractions agree with exact fractions" {

@@ -1,8 +1,9 @@
 // Series that start with whole terms, where the ratio is taken as it's written.
 import big { Integer }
-import magnitude { Magnitude, Series }
+import magnitude { Magnitude, Outcome, Series, one, zero }
 import random { Rng }
-import ./samples { largest, rounds, whole }
+import ./exact { agrees }
+import ./samples { largest, rounds, series_of, whole }
 
 // A series whose ratio is digits / 10^places.
 type Written { first: Int, digits: Int, places: Int }
@@ -11,12 +12,12 @@ fn Written.series(self) -> Series {
   Series { first: whole(@first), ratio: Magnitude.parse("{@digits}e-{@places}") }
 }
 
-// The true sums of 1, 2, 3 … terms, for as long as the terms are whole, up to 60 of them.
-fn Written.true_sums(self) -> List<Integer> {
+// The true sums of 1, 2, 3 … terms, for as long as the terms are whole, up to `most` of them.
+fn Written.true_sums(self, most: Int = 60) -> List<Integer> {
   scale = Integer.from_int(10).pow(@places)
   var term = Integer.from_int(@first)
   var sums: List<Integer> = [term]
-  while sums.size < 60 {
+  while sums.size < most {
     division = term.mul_int(@digits).div_rem_truncated(scale) else panic("the scale isn't 0")
     if not division.remainder.is_zero() { break }
 
@@ -63,7 +64,52 @@ fn for_series(seed: Int, check: fn(Written) fails magnitude.Problem) {
   }
 }
 
-test "whole terms have their true sum, whenever it's under 2^53" (seed: Int) {
+test "terms that are whole with the ratio as it's written have an exact sum" {
+  expect series_of(100.0, 1.07).sum(whole(2)).value == whole(207)
+  expect series_of(100.0, 1.1).sum(whole(3)).value == whole(331)
+  expect series_of(400.0, 1.15).sum(whole(3)).value == whole(1389)
+  expect series_of(10_000.0, 0.9).sum(whole(5)).value == whole(40_951)
+}
+
+test "an alternating sum under 2^53 is exact, though its last term is over 2^53" {
+  expect series_of(F64(1 << 51), -1.125).sum(whole(18)).value == whole(-7_769_425_693_383_361)
+}
+
+test "4 - 3 is exactly 1, though the ratio between them is a fraction" {
+  expect series_of(4.0, -0.75).sum(whole(2)) == Outcome { value: one }
+}
+
+test "with a whole ratio, a series' sums agree with big integers" {
+  first = each(1, -3, 1_000_003)
+  for ratio in [-94_906_265, -10, -3, -2, -1, 0, 1, 2, 3, 7, 10, 94_906_265] {
+    written = Written { first, digits: ratio, places: 0 }
+    series = written.series()
+    expect series.sum(zero).value == zero
+    for at, exact in written.true_sums(400) {
+      expect agrees(series.sum(whole(at + 1)).value, exact)
+    }
+  }
+}
+
+test "whole terms have an exact sum to 2^53, if their ratio's denominator is a power of two" {
+  places = each(1, 2, 3, 4, 7)
+  denominator = 1 << places
+  for numerator in -3 * denominator..=3 * denominator {
+    for twos in 0..=50 {
+      for first in [1 << twos, -7 << twos] {
+        written = Written { first, digits: numerator * Int(5).pow(places), places }
+        series = written.series()
+        for at, exact in written.true_sums() {
+          if exact.to_int() is some(total) and total.abs() <= 1 << 53 {
+            expect series.sum(whole(at + 1)).value == whole(total)
+          }
+        }
+      }
+    }
+  }
+}
+
+test "whole terms have an exact sum under 2^53, with any ratio as it's written" (seed: Int) {
   for_series(seed, positive => {
     for (first_sign, ratio_sign) in [(1, 1), (1, -1), (-1, 1), (-1, -1)] {
       written = Written {
@@ -78,6 +124,14 @@ test "whole terms have their true sum, whenever it's under 2^53" (seed: Int) {
       }
     }
   })
+}
+
+test "a buyer with exactly enough isn't refused" {
+  expect series_of(100.0, 1.07).terms_within(whole(207)) == :terms(whole(2))
+  expect series_of(100.0, 1.07).terms_within(whole(206)) == :terms(one)
+  expect series_of(100.0, 1.1).terms_within(whole(331)) == :terms(whole(3))
+  expect series_of(100.0, 1.1).terms_within(whole(330)) == :terms(whole(2))
+  expect series_of(10_000.0, 0.9).terms_within(whole(40_951)) == :terms(whole(5))
 }
 
 test "exactly enough money buys all of the whole prices, and 1 less doesn't" (seed: Int) {
