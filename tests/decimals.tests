@@ -33,33 +33,6 @@ test "with an exponent, the decimals are the mantissa's" {
   expect Magnitude(0.000009999).format_fixed(2) == "1.00e-5"
 }
 
-test "a half beyond floats rounds away from zero, in both ways of printing" {
-  (half, rounded) = each(
-    ("2.5e400", "3e400"),
-    ("-2.5e400", "-3e400"),
-    ("1.5e1000", "2e1000"),
-    ("2.5e-400", "3e-400"),
-    ("10^2.5e400", "10^3e400"),
-  )
-
-  expect Magnitude.parse(half).format_fixed(0) == rounded
-  expect Magnitude.parse(half).format(1) == rounded
-}
-
-test "so does one that has decimals, or that's a product" {
-  expect Magnitude.parse("1.125e400").format_fixed(2) == "1.13e400"
-  expect Magnitude.parse("9.995e400").format_fixed(2) == "1.00e401"
-
-  product = Magnitude(2.5).mul(ten_to(400.0)).value
-  expect product.format_fixed(0) == "3e400" and product.format(1) == "3e400"
-}
-
-test "a value that's just under a half isn't taken for one" {
-  expect Magnitude.parse("2.49999999999e400").format_fixed(0) == "2e400"
-  expect Magnitude.parse("1.46e3638334640024").format_fixed(0) == "1e3638334640024"
-  expect Magnitude.parse("2.5e400").format_fixed(11) == "2.50000000000e400"
-}
-
 test "a value that would round to zero gets an exponent" {
   expect Magnitude(0.005).format_fixed(2) == "0.01"
   expect Magnitude(0.004).format_fixed(2) == "4.00e-3"
@@ -110,11 +83,6 @@ test "a float stops at 17 digits, unless it's a whole number, which is exact" {
 
 test "decimals are padded from a float's shortest digits" {
   expect Magnitude(600000000000000.25).format_fixed(2) == "600000000000000.20"
-}
-
-test "the known digits go by a value's size, and not by how it was reached" {
-  x = ten_to(1e15)
-  expect "{x.mul(whole(3)).value.div(x).value}" == "3.16228"
 }
 
 // The text has to read back with the value's sign, so only zero reads as zero. It also has to be

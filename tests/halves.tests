@@ -1,7 +1,34 @@
 // Rounding a mantissa that's written within the digits that are known, at every size.
 import magnitude { Decimals, Digits, Magnitude }
 import random { Rng }
-import ./samples { rounds }
+import ./samples { rounds, ten_to }
+
+test "a half beyond floats rounds away from zero, in both ways of printing" {
+  (half, rounded) = each(
+    ("2.5e400", "3e400"),
+    ("-2.5e400", "-3e400"),
+    ("1.5e1000", "2e1000"),
+    ("2.5e-400", "3e-400"),
+    ("10^2.5e400", "10^3e400"),
+  )
+
+  expect Magnitude.parse(half).format_fixed(0) == rounded
+  expect Magnitude.parse(half).format(1) == rounded
+}
+
+test "so does one that has decimals, or that's a product" {
+  expect Magnitude.parse("1.125e400").format_fixed(2) == "1.13e400"
+  expect Magnitude.parse("9.995e400").format_fixed(2) == "1.00e401"
+
+  product = Magnitude(2.5).mul(ten_to(400.0)).value
+  expect product.format_fixed(0) == "3e400" and product.format(1) == "3e400"
+}
+
+test "a value that's just under a half isn't taken for one" {
+  expect Magnitude.parse("2.49999999999e400").format_fixed(0) == "2e400"
+  expect Magnitude.parse("1.46e3638334640024").format_fixed(0) == "1e3638334640024"
+  expect Magnitude.parse("2.5e400").format_fixed(11) == "2.50000000000e400"
+}
 
 // The digits that printing should keep, and their exponent. One more digit is known.
 type Kept { digits: Int, exponent: Int }

@@ -53,6 +53,11 @@ test "the caller chooses the digits, but doesn't get more than are known" {
   expect ten_to(99999999999999.5).format(17) == "3e99999999999999"
 }
 
+test "the known digits go by a value's size, and not by how it was reached" {
+  x = ten_to(1e15)
+  expect "{x.mul(whole(3)).value.div(x).value}" == "3.16228"
+}
+
 test "printed powers of two have the digits that big integers give" {
   for exponent in 60..6000 by 7 {
     exact = Integer.from_int(2).pow(exponent).decimal()
