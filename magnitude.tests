@@ -97,14 +97,14 @@ test "neighboring counts have neighboring ranks, even across a layer's edge" {
 }
 
 // A bad guess still gives the right count, so only its speed would show it.
-test "the first guess at a count is within a term of it" {
+test "the first guess at how many terms fit is within a term of the answer" {
   series = Series { first: Magnitude(0.1), ratio: Magnitude(each(0.999, 1.0, 1.15, 1e10)) }
   count = each(2, 50, 5000)
   guess = rank_of(series.estimate(series.sum(Magnitude.from_int(count)).value))
   expect count - 1 <= guess <= count + 1
 }
 
-test "the search finds the count from any guess" {
+test "the search finds how many terms fit from any guess" {
   series = Series { first: one, ratio: Magnitude(2) }
   guess = each(i128(0), 1, 9, 10, plain_ranks, last_rank)
   expect series.search(Magnitude(1000), guess) == Magnitude(9)
@@ -118,7 +118,7 @@ test "a float's logarithms are what the proofs assume" (number: F64) {
   if 0.0 < number.abs() <= max_float { check_logs(number.abs()) }
 }
 
-test "so are the logarithms at the ends of the floats, and next to 1" {
+test "the logarithms at the ends of the floats, and next to 1, are what the proofs assume" {
   check_logs(each(5e-324, min_float, F64(1).nextafter(0.0), 1.0, F64(1).nextafter(2.0), max_float))
 }
 

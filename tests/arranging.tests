@@ -6,7 +6,7 @@ import ./samples { amounts, any_amount, any_int, is_about, largest, rounds, ten_
 
 fn arrange(k: Int, n: Int) -> Magnitude { whole(n).arrange(whole(k)).value }
 
-test "arrangements count as the ticket has them" {
+test "podiums, orders and birthdays have their known counts of arrangements" {
   expect whole(10).arrange(whole(3)) == Outcome { value: whole(720) }
   expect "{arrange(1000, 1000)}" == "4.02387e2567"
 
@@ -25,7 +25,7 @@ test "arrangements agree with big integers" {
   }
 }
 
-test "a few of very many keep their digits" (seed: Int) {
+test "arranging a few of very many keeps the count's digits" (seed: Int) {
   var rng = random.new(seed)
   n = any_amount(edit rng, each(1e20, 1e308))
   for k in 1..=min(25, n.to_int() else 25) {
@@ -35,12 +35,12 @@ test "a few of very many keep their digits" (seed: Int) {
   }
 }
 
-test "the count is exact up to 2^53, and not given as an integer after that" {
+test "a count of arrangements is exact up to 2^53, and not given as an integer after that" {
   expect arrange(2, 94906266).to_int() == 9007199231156490
   expect arrange(2, 94906267) == whole(9007199420969022) and arrange(2, 94906267).to_int() is none
 }
 
-test "counts beyond floats agree with logarithms that were worked to more digits" {
+test "arrangements beyond floats agree with logarithms that were worked to more digits" {
   expect is_about(arrange(999_998, 1_000_000), 1, 5565708.61615672286)
   expect is_about(Magnitude(1e100).arrange(Magnitude(1e50)).value, 1, 1e52)
   expect is_about(ten_to(400.0).arrange(whole(3)).value, 1, 1200.0)
@@ -54,7 +54,7 @@ test "arranging all the things, or all but one, gives the very value of the fact
   for n in amounts().filter(n => n < largest()) { expect n.arrange(n) == n.factorial() }
 }
 
-test "so does arranging all but one of any number under 2^53" (seed: Int) {
+test "arranging all but one of any number under 2^53 equals its factorial" (seed: Int) {
   var rng = random.new(seed)
   for _ in 0..rounds {
     n = any_int(edit rng)
@@ -71,7 +71,7 @@ test "arranging none, one or too many is exact at every size" {
   expect arrange(6, 5) == zero and arrange(0, 0) == one
 }
 
-test "a negative or a fraction is refused, whatever the other operand is" {
+test "arrange refuses a negative or a fraction, whatever the other operand is" {
   bad = each(whole(-1), Magnitude(0.5), ten_to(-400.0), ten_to(400.0).negated())
   for other in amounts() + [bad] {
     expect bad.arrange(other) fails :invalid_amount
@@ -79,12 +79,12 @@ test "a negative or a fraction is refused, whatever the other operand is" {
   }
 }
 
-test "a count with too many layers fails" {
+test "arrange fails if the count has too many layers" {
   k = each(largest(), Magnitude.tower(Int.max_value(), 400.0))
   expect largest().arrange(k) fails :too_many_layers
 }
 
-test "a lost operand is named as it is for choosing" {
+test "arrange names a lost operand as choose does" {
   x = Magnitude.parse("10^10^1e400")
   expect x.arrange(one) == Outcome { value: x }
   expect x.arrange(whole(2)) == Outcome { value: x, negligible: :right }

@@ -6,19 +6,19 @@ import ./samples { amounts, any_amount, any_int, is_about, largest, rounds, ten_
 
 fn choose(k: Int, n: Int) -> Magnitude { whole(n).choose(whole(k)).value }
 
-test "a count under 2^53 converts to its integer" {
+test "a count of selections under 2^53 converts to its integer" {
   expect choose(5, 52).to_int() == 2598960
   expect choose(each(2, 198), 200).to_int() == 19900
   expect choose(28, 56).to_int() == 7648690600760440
   expect choose(2, 134217728).to_int() == 9007199187632128
 }
 
-test "a count of 2^53 or more doesn't" {
+test "a count of selections of 2^53 or more doesn't convert to an integer" {
   expect "{choose(28, 57)}" == "1.50336e16" and choose(28, 57).to_int() is none
   expect "{choose(2, 134217729)}" == "9.0072e15" and choose(2, 134217729).to_int() is none
 }
 
-test "large counts print as the ticket has them" {
+test "large counts of selections print with their known digits, and name no operand" {
   (k, n, printed) = each(
     ("2", "1e18", "5e35"),
     ("3", "1e400", "1.66667e1199"),
@@ -31,7 +31,7 @@ test "large counts print as the ticket has them" {
 }
 
 // Row 1030 is the first to go beyond floats.
-test "counts agree with Pascal's triangle" {
+test "selections agree with Pascal's triangle" {
   var row: List<Integer> = [Integer.from_int(1)]
   for n in 0..=1040 {
     if n <= 120 or n % 50 == 0 or n >= 1028 {
@@ -42,7 +42,7 @@ test "counts agree with Pascal's triangle" {
   }
 }
 
-test "a few of very many keep their digits" (seed: Int) {
+test "choosing a few of very many keeps the count's digits" (seed: Int) {
   var rng = random.new(seed)
   n = any_amount(edit rng, 1e308)
   var exact = Integer.from_int(1)
@@ -53,14 +53,14 @@ test "a few of very many keep their digits" (seed: Int) {
   }
 }
 
-test "leaving out a few keeps its digits, even where n - 1 would be rounded" {
+test "choosing all but a few keeps the count's digits, even where n - 1 would be rounded" {
   n = 1 << 60
   expect choose(n - 128, n) == choose(128, n)
   expect choose((1 << 53) - 1, 1 << 53) == whole(1 << 53)
   expect choose(1 << 53, (1 << 53) + 2) == choose(2, (1 << 53) + 2)
 }
 
-test "a count stays a float right up to the largest one" {
+test "a count of selections stays a float right up to the largest one" {
   (k, root) = each((2, 1.8961503816218352e154), (3, 1.025547082421949e103))
   var n = F64.from_bits(root.bits() - 20), floats = 0
   for _ in 0..40 {
@@ -81,7 +81,7 @@ test "under 2^53, choosing k is the same as choosing the others" (seed: Int) {
   }
 }
 
-test "counts beyond floats agree with logarithms that were worked to more digits" {
+test "selections beyond floats agree with logarithms that were worked to more digits" {
   expect is_about(choose(515, 1030), 1, 308.456311571767513)
   expect is_about(choose(999_999_999_999_900, 1_000_000_000_000_000), 1, 1342.02999634528206)
   expect is_about(ten_to(300.0).choose(whole(2)).value, 1, 599.698970004336019)
@@ -98,7 +98,7 @@ test "choosing none, one, all or too many is exact at every size" {
   expect choose(6, 5) == zero and choose(0, 0) == one
 }
 
-test "a negative or a fraction is refused, whatever the other operand is" {
+test "choose refuses a negative or a fraction, whatever the other operand is" {
   bad = each(whole(-1), Magnitude(2.5), ten_to(-400.0), ten_to(400.0).negated())
   for other in amounts() + [bad] {
     expect bad.choose(other) fails :invalid_amount
@@ -108,12 +108,12 @@ test "a negative or a fraction is refused, whatever the other operand is" {
   expect "{Problem.invalid_amount}".contains("things to choose, arrange or split")
 }
 
-test "a count fails only if it has too many layers" {
+test "choosing from the largest value fails only if the count has too many layers" {
   expect largest().choose(Magnitude.tower(Int.max_value(), 400.0)) fails :too_many_layers
   expect largest().choose(Magnitude.tower(Int.max_value() - 1, 400.0)).value == largest()
 }
 
-test "k is named if the count is n" {
+test "choose names k as negligible if the count is n" {
   x = Magnitude.parse("10^10^1e400")
   expect x.choose(one) == Outcome { value: x }
   expect x.choose(whole(2)) == Outcome { value: x, negligible: :right }
@@ -123,18 +123,18 @@ test "k is named if the count is n" {
   expect taller.choose(x) == Outcome { value: taller, negligible: :right }
 }
 
-test "n is named if the count is 10^k" {
+test "choose names n as negligible if the count is 10^k" {
   outcome = Magnitude.parse("10^10^1e400").choose(Magnitude.parse("10^1e500"))
   expect outcome == Outcome { value: Magnitude.parse("10^10^1e500"), negligible: :left }
 }
 
-test "n is only named if it's over ten times k" {
+test "choose only names n as negligible if it's over ten times k" {
   // Here neighboring values differ tenfold, so k times a small factor is still k.
   k = ten_to(8e15)
   expect ten_to(8e15 + 1.0).choose(k) == Outcome { value: k.exp10().value }
   expect ten_to(8e15 + 2.0).choose(k) == Outcome { value: k.exp10().value, negligible: :left }
 }
 
-test "a count that fits a float names nothing, though it's n" {
+test "choose names no operand if the count fits a float, though it's n" {
   expect whole(100).choose(whole(99)) == Outcome { value: whole(100) }
 }

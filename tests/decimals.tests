@@ -15,7 +15,7 @@ test "an everyday number is rounded or padded to its decimals" {
   expect zero.format_fixed(15) == "0.000000000000000"
 }
 
-test "with no decimals there's no point" {
+test "format_fixed writes no point when it's asked for no decimals" {
   expect Magnitude(2.5).format_fixed(0) == "3"
   expect Magnitude(-2.5).format_fixed(0) == "-3"
   expect zero.format_fixed(0) == "0"
@@ -23,7 +23,7 @@ test "with no decimals there's no point" {
   expect whole(1000).factorial().value.format_fixed(0) == "4e2567"
 }
 
-test "with an exponent, the decimals are the mantissa's" {
+test "with an exponent, format_fixed gives the decimals to the mantissa" {
   expect whole(1 << 53).format_fixed(2) == "9.01e15"
   expect whole(52).factorial().value.format_fixed(2) == "8.07e67"
   expect Magnitude.parse("1.5e400").format_fixed(2) == "1.50e400"
@@ -33,7 +33,7 @@ test "with an exponent, the decimals are the mantissa's" {
   expect Magnitude(0.000009999).format_fixed(2) == "1.00e-5"
 }
 
-test "a value that would round to zero gets an exponent" {
+test "format_fixed gives an exponent to a value that would round to zero" {
   expect Magnitude(0.005).format_fixed(2) == "0.01"
   expect Magnitude(0.004).format_fixed(2) == "4.00e-3"
   expect Magnitude(-0.004).format_fixed(2) == "-4.00e-3"
@@ -46,7 +46,7 @@ test "a value that would round to zero gets an exponent" {
   expect Magnitude(F64(0.005).nextafter(0.0)).format_fixed(2) == "5.00e-3"
 }
 
-test "in a stack of tens, the decimals are the top's" {
+test "in a stack of tens, format_fixed gives the decimals to the top" {
   expect ten_to(1.5e100).format_fixed(2) == "10^1.50e100"
   expect ten_to(1.5e100).reciprocal().format_fixed(2) == "10^-1.50e100"
   expect Magnitude.parse("10^10^1e400").format_fixed(2) == "10^10^1.00e400"
@@ -56,14 +56,14 @@ test "in a stack of tens, the decimals are the top's" {
   expect largest().format_fixed(2) == "(10^)^9223372036854775807 1.80e308"
 }
 
-test "padded text reads back, and the old way drops its zeros" {
+test "text that's padded with zeros reads back, and format drops those zeros" {
   expect Magnitude.parse("11.50") == Magnitude(11.5)
   expect Magnitude.parse("10^1.50e100") == ten_to(1.5e100)
   expect Magnitude.parse("11.50").text() == "11.5"
   expect Magnitude.parse("10^1.50e100").text() == "10^1.5e100"
 }
 
-test "a mantissa beyond floats stops at the digits that are known" {
+test "format_fixed stops a mantissa beyond floats at the digits that are known" {
   expect ten_to(1000.5).format_fixed(10) == "3.1622776602e1000"
   expect ten_to(1000.5).format_fixed(each(11..=15)) == "3.1622776602e1000"
   expect Magnitude.parse("1.5e400").format_fixed(15) == "1.50000000000e400"
@@ -72,7 +72,7 @@ test "a mantissa beyond floats stops at the digits that are known" {
   expect ten_to(99999999999999.5).format_fixed(2) == "3e99999999999999"
 }
 
-test "a float stops at 17 digits, unless it's a whole number, which is exact" {
+test "format_fixed stops a float at 17 digits, unless it's a whole number, which is exact" {
   expect Magnitude(100.0 / 3.0).format_fixed(15) == "33.333333333333336"
   expect Magnitude(1234567.891).format_fixed(15) == "1234567.8910000000"
   expect Magnitude(4503599627370495.5).format_fixed(2) == "4503599627370495.5"
@@ -86,7 +86,7 @@ test "decimals are padded from a float's shortest digits" {
 }
 
 // The text has to read back with the value's sign, so only zero reads as zero. It also has to be
-// what the old way prints with as many significant digits, apart from the zeros at the end.
+// what `format` prints with as many significant digits, apart from the zeros at the end.
 fn check_text(value: Magnitude, decimals: Decimals) {
   text = value.format_fixed(decimals)
   rounded = Magnitude.parse(text) catch problem {
@@ -109,17 +109,17 @@ fn check_text(value: Magnitude, decimals: Decimals) {
   }
 }
 
-test "an edge case reads back as its rounding" {
+test "an edge case from format_fixed reads back as its rounding" {
   decimals = each(0..=15)
   for value in edges() { check_text(value, decimals) }
 }
 
-test "so does a random value" (seed: Int, decimals: Decimals) {
+test "a random value from format_fixed reads back as its rounding" (seed: Int, decimals: Decimals) {
   var rng = random.new(seed)
   for _ in 0..rounds { check_text(any_nonzero(edit rng), decimals) }
 }
 
-test "a growing counter keeps its width" {
+test "a growing counter keeps its width with format_fixed" {
   var counter = Magnitude.parse("1e400")
   for _ in 0..1000 {
     expect counter.format_fixed(2).size == "1.50e400".size

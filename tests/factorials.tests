@@ -29,7 +29,7 @@ test "a fraction's factorial comes from the gamma function" {
   expect is_about(Magnitude(0.5).factorial().value, 0, 0.886226925452758014)
 }
 
-test "a fraction just under a power of two keeps its digits" {
+test "the factorial of a fraction just under a power of two keeps its digits" {
   expect is_about(Magnitude(127.99715292326967).factorial().value, 0, 3.80325894261187982e215)
 }
 

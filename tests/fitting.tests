@@ -27,7 +27,7 @@ test "whole terms fit as they do when they're bought one at a time" {
   }
 }
 
-test "nor is one whose money is spelled differently from the price" {
+test "a buyer whose money is spelled differently from the price isn't refused" {
   (price, money) = each(("300e400", "3e402"), ("150e1000", "1.5e1002"))
   series = Series { first: Magnitude.parse(price), ratio: Magnitude(1.15) }
   expect series.terms_within(Magnitude.parse(money)) == :terms(one)
@@ -51,14 +51,14 @@ test "all of a series fits if its sum never passes the limit" {
   expect series_of(5.0, 0.0).terms_within(whole(4)) == :terms(zero)
 }
 
-test "the limit and the count can be beyond floats" {
+test "a limit, and the count of terms that fit it, can be beyond floats" {
   expect series_of(10.0, 1.15).terms_within(ten_to(1000.0)) == :terms(whole(16445))
   expect series_of(1.0, 1.0).terms_within(largest()) == :terms(largest())
   expect series_of(1.0, 2.0).terms_within(Magnitude.tower(2, 400.0)) is :terms(count)
     and is_about(count, 1, 400.521390227654325)
 }
 
-test "terms that are lost in rounding don't come free" {
+test "terms that are lost in rounding don't fit a limit for free" {
   tall = Magnitude.tower(3, 400.0)
   expect Series { first: tall, ratio: each(Magnitude(0.5), one, whole(2)) }.terms_within(tall)
     == :terms(one)
@@ -70,13 +70,13 @@ test "terms that are lost in rounding don't come free" {
   expect coarse.terms_within(ten_to(1e18 + 128.0)) == :terms(whole(425))
 }
 
-test "a tall third term doesn't fit because the second is 1" {
+test "a tall third term doesn't fit a small limit, though the second term is 1" {
   tall = Magnitude.tower(3, 400.0)
   expect Series { first: tall.reciprocal(), ratio: tall }.terms_within(whole(100))
     == :terms(whole(2))
 }
 
-test "negative terms and limits are refused" {
+test "terms_within refuses negative terms and limits" {
   expect series_of(-1.0, 2.0).terms_within(one) fails :negative_series
   expect series_of(1.0, -2.0).terms_within(one) fails :negative_series
   expect series_of(1.0, 2.0).terms_within(whole(-1)) fails :negative_series
@@ -98,7 +98,7 @@ fn check_fit(series: Series, limit: Magnitude) {
   }
 }
 
-test "with edge cases, the terms fit and another one wouldn't" {
+test "with edge cases, terms_within gives terms that fit, and another one wouldn't" {
   values = positive_edges() + [zero]
   for first in values {
     for ratio in values {
@@ -107,7 +107,7 @@ test "with edge cases, the terms fit and another one wouldn't" {
   }
 }
 
-test "with random values, the terms fit and another one wouldn't" (seed: Int) {
+test "with random values, terms_within gives terms that fit, and another one wouldn't" (seed: Int) {
   var rng = random.new(seed)
   for _ in 0..rounds {
     series = Series { first: any_positive(edit rng), ratio: any_positive(edit rng) }

@@ -16,7 +16,7 @@ test "a half beyond floats rounds away from zero, in both ways of printing" {
   expect Magnitude.parse(half).format(1) == rounded
 }
 
-test "so does one that has decimals, or that's a product" {
+test "a half beyond floats rounds away from zero if it has decimals, or is a product" {
   expect Magnitude.parse("1.125e400").format_fixed(2) == "1.13e400"
   expect Magnitude.parse("9.995e400").format_fixed(2) == "1.00e401"
 
@@ -24,7 +24,7 @@ test "so does one that has decimals, or that's a product" {
   expect product.format_fixed(0) == "3e400" and product.format(1) == "3e400"
 }
 
-test "a value that's just under a half isn't taken for one" {
+test "a value that's just under a half isn't rounded up in print" {
   expect Magnitude.parse("2.49999999999e400").format_fixed(0) == "2e400"
   expect Magnitude.parse("1.46e3638334640024").format_fixed(0) == "1e3638334640024"
   expect Magnitude.parse("2.5e400").format_fixed(11) == "2.50000000000e400"
@@ -69,7 +69,7 @@ fn expect_printed(value: Magnitude, prefix: Str, kept: Kept) {
     == prefix + scientific(digits.trim_end_chars("0"), kept.exponent)
 }
 
-test "a last digit of 5 or more rounds away from zero, and any other toward it" (seed: Int) {
+test "printing rounds a last digit away from zero just when it's 5 or more" (seed: Int) {
   var rng = random.new(seed)
   for _ in 0..rounds {
     kept = any_kept(edit rng)

@@ -19,13 +19,13 @@ test "a tower has one form, however it's built" {
   expect is_about(Magnitude.tower(1_000_000_000_000, 10.0), 999_999_999_999, 1e10)
 }
 
-test "a negative exponent gives a reciprocal" {
+test "ten to a negative exponent beyond floats is held as a reciprocal" {
   expect is_about(ten_to(-400.0), -1, 400.0)
   expect is_about(ten_to(400.0).negated().exp10().value, -2, 400.0)
   expect inverse_tower(3, 400.0).log10() == Magnitude.tower(2, 400.0).negated()
 }
 
-test "an exponent that's too small to move the result from 1 is reported" {
+test "exp10 names an exponent that's too small to move the result from 1" {
   expect ten_to(each(-20.0, -400.0)).exp10() == Outcome { value: one, negligible: :right }
   expect zero.exp10() == Outcome { value: one }
   expect Magnitude(1e-15).exp10().negligible is none

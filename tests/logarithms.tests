@@ -39,7 +39,7 @@ test "the logarithm of a whole power is whole" {
   }
 }
 
-test "so is that of a whole power beyond floats" {
+test "the logarithm of a whole power beyond floats is whole" {
   (base_text, exponent) =
     each(("2", 1701), ("2", -1701), ("5", 443), ("3", 675), ("1.15", 5165), ("3e400", 11))
 
@@ -47,22 +47,22 @@ test "so is that of a whole power beyond floats" {
   expect base.pow(whole(exponent)).value.log(base) == Outcome { value: whole(exponent) }
 }
 
-test "so is that of a power that's read from its true digits" {
+test "the logarithm of a whole power that's read from its true digits is whole" {
   (base, exponent) = each((2, 1701), (42, 51), (457, 6))
   power = Magnitude.parse(Integer.from_int(base).pow(exponent).decimal())
   expect power.log(whole(base)).value == whole(exponent)
   expect Magnitude(3.5662749213375197e44).log(Magnitude(1.15)).value == whole(734)
 }
 
-test "it's whole if the true logarithm is close enough, though the rounded one isn't" {
+test "a power's logarithm is whole if the true one is close enough, though the rounded one isn't" {
   expect Magnitude(0.9962068322541983).log(Magnitude(0.9998)).value == whole(19)
 }
 
-test "or if the rounded one is, for a power that pow gives" {
+test "the logarithm of what pow gives is whole if only the rounded one is close enough" {
   expect Magnitude(1.0001).pow(whole(12)).value.log(Magnitude(1.0001)).value == whole(12)
 }
 
-test "if two powers round to the number, it's the nearer exponent" {
+test "if two powers round to one number, its logarithm is the nearer exponent" {
   base = Magnitude(F64(1).nextafter(0.0))
   power = base.pow(whole(-82_266_136_797_127)).value
   expect power == base.pow(whole(-82_266_136_797_128)).value
@@ -74,7 +74,7 @@ test "a number that's only near a whole power keeps its logarithm" {
   expect Magnitude(1.00020001).log(Magnitude(1.0001)).value == Magnitude(1.9999999999993925)
 }
 
-test "so does any that's three steps from one, in the top float" (seed: Int) {
+test "a number that's three steps from a whole power keeps its logarithm" (seed: Int) {
   var rng = random.new(seed)
   for _ in 0..rounds {
     base = Magnitude(1.5 + 1000.0 * rng.float())

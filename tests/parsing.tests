@@ -9,11 +9,11 @@ test "a float's notations are read as the float" {
   expect Magnitude.parse(text).to_float() == text.to_float()
 }
 
-test "zero is zero with any sign or exponent" {
+test "zero is read as zero with any sign or exponent" {
   expect Magnitude.parse(each("0", "-0.0", "0e999999999999999999999999")) == zero
 }
 
-test "an exponent can be beyond a float's" {
+test "parse reads an exponent that's beyond a float's" {
   expect Magnitude.parse("1e400") == ten_to(400.0)
   expect Magnitude.parse("-0.001e-397") == ten_to(-400.0).negated()
   expect is_about(Magnitude.parse("2e308"), 1, 308.301029995663981)
@@ -21,7 +21,7 @@ test "an exponent can be beyond a float's" {
   expect Magnitude.parse("1e-1" + "0".repeat(400)) == inverse_tower(2, 400.0)
 }
 
-test "a number can have any count of digits" {
+test "parse reads a number with any count of digits" {
   exact = Integer.from_int(-7).pow(2001)
   expect agrees(Magnitude.parse(exact.decimal()), exact)
   expect Magnitude.parse("0." + "0".repeat(999) + "1") == ten_to(-1000.0)
@@ -80,7 +80,7 @@ test "how a number is spelled doesn't change its value" (seed: Int) {
   }
 }
 
-test "a stack of tens is brought to its normal form" {
+test "parse brings a stack of tens to its normal form" {
   expect Magnitude.parse("10^2") == whole(100)
   expect Magnitude.parse("-10^-10^2") == Magnitude(-1e-100)
   expect Magnitude.parse("(10^)^0 -3") == whole(-3)
@@ -96,7 +96,7 @@ test "text that isn't a number is refused" {
   }
 }
 
-test "a stack that's too tall is refused" {
+test "parse refuses a stack that's too tall" {
   expect Magnitude.parse("(10^)^9223372036854775808 400") fails :too_many_layers
   expect Magnitude.parse("(10^)^9223372036854775807 1e400") fails :too_many_layers
   expect Magnitude.parse("10^(10^)^9223372036854775807 400") fails :too_many_layers

@@ -31,7 +31,7 @@ test "a power that has no answer fails" {
   expect whole(2).pow(largest()) fails :too_many_layers
 }
 
-test "a base or an exponent that's too small is named" {
+test "a power names a base or an exponent that's too small" {
   tall = Magnitude.tower(3, 400.0)
   expect tall.pow(whole(2)) == Outcome { value: tall, negligible: :right }
   expect tall.pow(whole(-2)) == Outcome { value: tall.reciprocal(), negligible: :right }
@@ -40,13 +40,13 @@ test "a base or an exponent that's too small is named" {
   expect ten_to(-400.0).exp() == Outcome { value: one, negligible: :right }
 }
 
-test "a base is lost even if it's the next float to 10 or 0.1" {
+test "a power's base is lost even if it's the next float to 10 or 0.1" {
   tall = Magnitude.tower(3, 400.0)
   base = Magnitude(F64(each(10.0, 0.1)).nextafter(each(0.0, 20.0)))
   expect base.pow(tall).negligible == :left
 }
 
-test "an operand that's meant to change nothing isn't called negligible" {
+test "a power doesn't name an operand that's meant to change nothing" {
   tall = Magnitude.tower(3, 400.0)
   expect tall.pow(each(zero, one, whole(-1))).negligible is none
   expect each(zero, one, whole(10), Magnitude(0.1)).pow(tall).negligible is none

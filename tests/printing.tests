@@ -2,7 +2,7 @@ import big { Integer }
 import magnitude { Magnitude, zero }
 import ./samples { inverse_tower, largest, ten_to, whole }
 
-test "an everyday number is written out" {
+test "an everyday number is printed without an exponent" {
   expect "{zero}" == "0"
   expect "{whole(-1200)}" == "-1200"
   expect "{whole((1 << 53) - 1)}" == "9007199254740991"
@@ -12,7 +12,7 @@ test "an everyday number is written out" {
   expect "{Magnitude(0.0000125)}" == "0.0000125"
 }
 
-test "a larger or smaller one is in scientific notation" {
+test "a very large or very small number is printed in scientific notation" {
   expect "{whole(1 << 53)}" == "9.0072e15"
   expect "{Magnitude(-2.5e-6)}" == "-2.5e-6"
   expect "{Magnitude(F64.max_value())}" == "1.79769e308"
@@ -21,7 +21,7 @@ test "a larger or smaller one is in scientific notation" {
   expect "{whole(-2).pow(whole(-2001)).value}" == "-4.3549e-603"
 }
 
-test "an exponent that has an exponent goes on a stack of tens" {
+test "an exponent that has an exponent is printed on a stack of tens" {
   expect "{ten_to(1e14)}" == "10^100000000000000"
   expect "{ten_to(1.5e100)}" == "10^1.5e100"
   expect "{ten_to(-1.5e100)}" == "10^-1.5e100"
@@ -31,20 +31,20 @@ test "an exponent that has an exponent goes on a stack of tens" {
   expect "{Magnitude.tower(4, 400.0)}" == "10^10^10^1e400"
 }
 
-test "the tens of a tall stack are counted" {
+test "the tens of a tall stack are printed as a count" {
   expect "{Magnitude.tower(5, 400.0)}" == "(10^)^4 1e400"
   expect "{inverse_tower(1000, 2e50)}" == "10^-(10^)^999 2e50"
   expect "{largest().negated()}" == "-(10^)^9223372036854775807 1.79769e308"
 }
 
-test "rounding up can carry into the exponent" {
+test "rounding up in print can carry into the exponent" {
   expect "{Magnitude(0.9999999)}" == "1"
   expect "{Magnitude(9.9999999e20)}" == "1e21"
   expect "{ten_to(999.999999999)}" == "1e1000"
   expect "{ten_to(-1000.000000001)}" == "1e-1000"
 }
 
-test "the caller chooses the digits, but doesn't get more than are known" {
+test "format writes the digits that the caller asks for, but no more than are known" {
   expect Magnitude(1234.5678).format(1) == "1235"
   expect Magnitude(0.1 + 0.2).format(17) == "0.30000000000000004"
   expect ten_to(1000.5).format(2) == "3.2e1000"

@@ -62,6 +62,6 @@ test "counts of edge cases are in order, and only fail if k has all the layers t
   }
 }
 
-test "so are counts of random values" (seed: Int) {
+test "random counts are in order, and only fail if k has all the layers there can be" (seed: Int) {
   for_pairs(seed, (a, b) => check_counts(max(a.abs(), b.abs()), min(a.abs(), b.abs())))
 }

@@ -6,7 +6,7 @@ import ./samples {
   ten_to, whole,
 }
 
-test "sums of fractions agree with exact fractions" {
+test "a series with a fractional ratio agrees with exact fractions" {
   // These ratios are multiples of 2^-40, and some are very near 1 or -1.
   scale = 1 << 40
   for numerator in [scale + 1, scale - 1, scale / 3, scale * 23 / 20, scale * 9 / 10, 5] {
@@ -41,7 +41,7 @@ test "a short series of edge cases is the sum of its terms" {
   }
 }
 
-test "so is a random one, even if its terms pass from tiny to tall" (seed: Int) {
+test "a short random series is the sum of its terms, even from tiny to tall" (seed: Int) {
   var rng = random.new(seed)
   for _ in 0..rounds {
     ratio = any_positive(edit rng)
@@ -69,7 +69,7 @@ test "a positive term never lowers a sum where the formula takes over from addin
   }
 }
 
-test "nor where the terms that are added reach what they converge to" {
+test "a positive term never lowers a sum where the added terms reach what they converge to" {
   for thousandths in 1..650 {
     for count in 0..84 {
       check_rising(series_of(1.0, F64(thousandths) / 1000.0), count)
@@ -77,7 +77,7 @@ test "nor where the terms that are added reach what they converge to" {
   }
 }
 
-test "nor where one formula takes over from another" (seed: Int) {
+test "a positive term never lowers a sum where one formula takes over from another" (seed: Int) {
   var rng = random.new(seed)
   for _ in 0..rounds {
     growth = F64(10).pow(-15.0 * rng.float()) / 2.0
@@ -92,7 +92,7 @@ test "nor where one formula takes over from another" (seed: Int) {
   }
 }
 
-test "nor where a very slow series reaches the end of the floats" (seed: Int) {
+test "a positive term never lowers a very slow series' sum at the end of the floats" (seed: Int) {
   var rng = random.new(seed)
   for _ in 0..rounds {
     ratio = 1.0 + F64(rng.between(1, 2000)) * F64.epsilon()
@@ -107,7 +107,7 @@ test "nor where a very slow series reaches the end of the floats" (seed: Int) {
   }
 }
 
-test "nor in a random series" (seed: Int) {
+test "a positive term never lowers the sum of a random series" (seed: Int) {
   var rng = random.new(seed)
   for _ in 0..rounds {
     series = Series { first: any_positive(edit rng), ratio: any_positive(edit rng) }
@@ -124,7 +124,7 @@ test "a sum that's a float keeps its digits, though a power of its ratio isn't o
   expect doubling.terms_within(Magnitude(1073741823.9999)) == :terms(whole(1029))
 }
 
-test "the count can be beyond floats" {
+test "a series' count of terms can be beyond floats" {
   count = ten_to(400.0)
   expect is_about(series_of(1.0, 2.0).sum(count).value, 2, 399.478609772345675)
   expect series_of(1.0, 1.0).sum(count).value == count
@@ -132,7 +132,7 @@ test "the count can be beyond floats" {
   expect series_of(1.0, -0.25).sum(count).value == Magnitude(0.8)
 }
 
-test "the ratio can be beyond floats" {
+test "a series' ratio can be beyond floats" {
   tall = Magnitude.tower(3, 400.0)
   expect Series { first: one, ratio: ten_to(400.0) }.sum(whole(3)).value == ten_to(800.0)
   expect Series { first: one, ratio: tall }.sum(whole(2)).value == tall
@@ -149,7 +149,7 @@ test "a first term that cancels a tall ratio doesn't cancel its square too" {
   expect series.sum(whole(4)).value == tall
 }
 
-test "a term that's too small is reported, by the end that it's at" {
+test "a series names a term that's too small, by the end that it's at" {
   ratio = each(2.0, 0.5, 1.0, -1.0, 0.0, -0.5)
   expect series_of(1.0, ratio).sum(whole(each(0, 1, 2, 50))).negligible is none
   expect series_of(1.0, 2.0).sum(whole(60)).negligible == :left
@@ -163,14 +163,14 @@ test "a term that's too small is reported, by the end that it's at" {
     == :left
 }
 
-test "a sum that has no answer fails" {
+test "a series' sum that has no answer fails" {
   invalid = each(whole(-1), Magnitude(2.5), ten_to(-400.0))
   expect series_of(1.0, 2.0).sum(invalid) fails :invalid_count
   expect series_of(1.0, each(-1.0, -2.0)).sum(Magnitude(1e20)) fails :sign_unknown
   expect series_of(1.0, 2.0).sum(largest()) fails :too_many_layers
 }
 
-test "no terms add up to zero, and one adds up to itself" {
+test "the sum of no terms is zero, and the sum of one is that term" {
   for_edge_pairs((first, ratio) => {
     expect Series { first, ratio }.sum(zero) == Outcome { value: zero }
     expect Series { first, ratio }.sum(one) == Outcome { value: first }

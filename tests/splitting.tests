@@ -30,14 +30,14 @@ fn any_groups(edit rng: Rng) -> List<Magnitude> {
   groups
 }
 
-test "splits count as the ticket has them" {
+test "anagrams, deals and a pair from 1e30 have their known counts of splits" {
   expect split_parsed(["1", "4", "4", "2"]) == SplitOutcome { value: whole(34650) }
   expect split_parsed(["4", "0", "2", "1", "4"]) == SplitOutcome { value: whole(34650) }
   expect "{split([13, 13, 13, 13])}" == "5.36447e28"
   expect "{split_parsed(["1e30", "2"]).value}" == "5e59"
 }
 
-test "fewer than two groups that aren't empty give 1" {
+test "there's one split into fewer than two groups that aren't empty" {
   expect split([]) == one and split([0, 0]) == one
   expect split_parsed(["1e400"]) == SplitOutcome { value: one }
   for size in amounts() {
@@ -61,19 +61,19 @@ test "splits agree with big integers" (seed: Int) {
   }
 }
 
-test "the count is exact up to 2^53, and not under it after that" {
+test "a count of splits is exact up to 2^53, and not under it after that" {
   limit = 1 << 53
   expect split([1, limit - 2]).to_int() == limit - 1
   expect split([1, limit - 1]) == whole(limit) and split([1, limit]) >= whole(limit)
 }
 
-test "groups whose total overflows a float keep the top's digits" {
+test "a split keeps the top's digits where its groups' total overflows a float" {
   most = Magnitude(F64.max_value())
   expect is_about(Magnitude.split([most, most]).value, 1, 1.08231911318554332e308)
   expect is_about(Magnitude.split([most, most, Magnitude(1e300)]).value, 1, 1.08231920308594370e308)
 }
 
-test "the order of the groups doesn't matter, and nor do empty ones" (seed: Int) {
+test "the order of a split's groups doesn't matter, and nor do empty ones" (seed: Int) {
   var rng = random.new(seed)
   for _ in 0..rounds {
     var groups = any_groups(edit rng)
@@ -84,7 +84,7 @@ test "the order of the groups doesn't matter, and nor do empty ones" (seed: Int)
   }
 }
 
-test "under 2^53, two groups are the same as choosing either" (seed: Int) {
+test "under 2^53, splitting into two groups is the same as choosing either" (seed: Int) {
   var rng = random.new(seed)
   for _ in 0..rounds {
     (a, b) = (any_int(edit rng), any_int(edit rng))
@@ -92,7 +92,7 @@ test "under 2^53, two groups are the same as choosing either" (seed: Int) {
   }
 }
 
-test "under 2^53, groups of 1 are the same as arranging" (seed: Int) {
+test "under 2^53, splitting off groups of 1 is the same as arranging" (seed: Int) {
   var rng = random.new(seed)
   for k in 0..=200 {
     left_out = if k % 4 == 0 { rng.below(3) } else { any_int(edit rng) }
@@ -100,13 +100,13 @@ test "under 2^53, groups of 1 are the same as arranging" (seed: Int) {
   }
 }
 
-test "a group of 1 and one other give their total" {
+test "splitting into a group of 1 and one other gives their total" {
   for size in amounts() {
     expect Magnitude.split([one, size]).value == size.add(one).value
   }
 }
 
-test "a negative or a fraction is refused, whatever the other groups are" {
+test "split refuses a negative or a fraction, whatever the other groups are" {
   bad = each(whole(-2), Magnitude(2.5), ten_to(-400.0), ten_to(400.0).negated())
   expect Magnitude.split([bad]) fails :invalid_amount
   for other in amounts() {
@@ -114,39 +114,39 @@ test "a negative or a fraction is refused, whatever the other groups are" {
   }
 }
 
-test "a count with too many layers fails" {
+test "split fails if the count has too many layers" {
   expect Magnitude.split([largest(), one, largest()]) fails :too_many_layers
 }
 
 const x = "10^10^1e400"
 
-test "the smallest group is named if the count is the same without it" {
+test "split names the smallest group if the count is the same without it" {
   outcome = split_parsed(["1e30", "1", "1e30"])
   expect "{outcome.value}" == "10^6.0206e29" and outcome.negligible == 1
 }
 
-test "it's named too if the count is the same with just 1 in it, unless that's what it holds" {
+test "split names the smallest group if it holds more than 1, and 1 would give the same count" {
   expect split_parsed(["2", x]) == SplitOutcome { value: Magnitude.parse(x), negligible: 0 }
   expect split_parsed(["1", x]) == SplitOutcome { value: Magnitude.parse(x) }
 }
 
-test "the last of equal groups is named, by a position that counts the empty ones" {
+test "split names the last of equal groups, by a position that counts the empty ones" {
   expect split_parsed(["0", "3", "1e30", "0", "3", "1e30", "0"]).negligible == 4
   expect split_parsed(["1", x, "1"]).negligible == 2
 }
 
-test "the largest group is named if the count is ten to the sum of the rest" {
+test "split names the largest group if the count is ten to the sum of the rest" {
   count = Magnitude.parse("10^10^1e500")
   expect split_parsed(["10^1e500", x]) == SplitOutcome { value: count, negligible: 1 }
   expect split_parsed([x, "0", "10^1e500"]) == SplitOutcome { value: count, negligible: 0 }
 }
 
-test "the smallest group comes before the largest" {
+test "split names the smallest group if both it and the largest are lost" {
   expect split_parsed([x, "10^1e500", "7"]).negligible == 2
   expect split_parsed(["10^1e500", "10^1e500", x]).negligible == 1
 }
 
-test "the largest group isn't named unless it's over ten times the rest" {
+test "split doesn't name the largest group unless it's over ten times the rest" {
   // Here neighboring values differ tenfold, so k times a small factor is still k.
   k = ten_to(8e15)
   count = k.exp10().value
@@ -154,13 +154,13 @@ test "the largest group isn't named unless it's over ten times the rest" {
   expect Magnitude.split([k, ten_to(8e15 + 2.0)]) == SplitOutcome { value: count, negligible: 1 }
 }
 
-test "groups that all count aren't named" {
+test "split names no group if they all affect the count" {
   expect split_parsed(["1e30", "2"]).negligible is none
   expect split_parsed(["1000", "1", "1000"]).negligible is none
   expect split_parsed(["1e400", "1e400", "1e399"]).negligible is none
 }
 
-// The ticket's rule, by the calls that a user has.
+// README.md's rule for a split's negligible group, by the calls that a user has.
 fn group_to_name(groups: [Magnitude]) -> Int? {
   count = Magnitude.split(groups).value
   if count.to_float() is not none { return none }
@@ -182,7 +182,7 @@ fn group_to_name(groups: [Magnitude]) -> Int? {
   if names_n { groups.find(n) } else { none }
 }
 
-test "any groups are named by the rule" (seed: Int) {
+test "a split of random groups names the one that README.md's rule gives" (seed: Int) {
   var rng = random.new(seed)
   for _ in 0..rounds {
     groups = any_groups(edit rng)

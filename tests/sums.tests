@@ -36,7 +36,7 @@ test "a sum can mix a float with a value beyond floats" {
   expect is_about(Magnitude(1e-307).sub(ten_to(-309.0)).value, 0, 0.99e-307)
 }
 
-test "an operand that's too small is named" {
+test "a sum or a difference names an operand that's too small" {
   expect whole(1 << 53).add(one) == Outcome { value: whole(1 << 53), negligible: :right }
   expect one.add(ten_to(400.0)) == Outcome { value: ten_to(400.0), negligible: :left }
   expect one.sub(ten_to(400.0)) == Outcome { value: ten_to(400.0).negated(), negligible: :left }

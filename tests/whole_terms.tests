@@ -75,7 +75,7 @@ test "an alternating sum under 2^53 is exact, though its last term is over 2^53"
   expect series_of(F64(1 << 51), -1.125).sum(whole(18)).value == whole(-7_769_425_693_383_361)
 }
 
-test "4 - 3 is exactly 1, though the ratio between them is a fraction" {
+test "the terms 4 and -3 sum to exactly 1, though their ratio is a fraction" {
   expect series_of(4.0, -0.75).sum(whole(2)) == Outcome { value: one }
 }
 
