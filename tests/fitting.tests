@@ -43,6 +43,12 @@ test "a sum's own terms fit it, and the last doesn't fit anything less" {
   }
 }
 
+test "from 2^53 on, terms fit by their rounded sum, though the true one is over the limit" {
+  (threes, count) = (series_of(3.0, 1.0), whole(3_002_399_751_580_331))
+  expect threes.terms_within(whole(1 << 53)) == :terms(count)
+  expect threes.sum(count).value == whole(1 << 53)
+}
+
 test "all of a series fits if its sum never passes the limit" {
   expect series_of(1.0, 0.5).terms_within(whole(2)) == :all
   expect series_of(1.0, 0.5).terms_within(Magnitude(1.99)) == :terms(whole(7))

@@ -69,6 +69,32 @@ test "if two powers round to one number, its logarithm is the nearer exponent" {
   expect power.log(base).value == whole(-82_266_136_797_128)
 }
 
+test "a logarithm is made whole two steps either side of a power, and not three" {
+  (text, log) = each(
+    ("10^512.0520226244316", 1700.9999999999986),
+    ("10^512.0520226244317", 1701.0),
+    ("10^512.0520226244322", 1701.0),
+    ("10^512.0520226244323", 1701.000000000001),
+  )
+
+  expect Magnitude.parse(text).log(whole(2)).value == Magnitude(log)
+}
+
+test "a logarithm counts the steps from a power across both ends of the floats" {
+  (base, exponent, power, end) = each(
+    (1.0873965158377491e44, 7, "10^308.25471555991675", F64.max_value()),
+    (1.1904763937942545e-10, 31, "10^-307.6526555685888", F64.smallest_normal()),
+  )
+
+  expect Magnitude(base).pow(whole(exponent)).value == Magnitude.parse(power)
+  expect Magnitude(end).log(Magnitude(base)).value == whole(exponent)
+}
+
+test "a logarithm's base is taken as it's stored, and not as it's written" {
+  expect Magnitude(1.331).log(Magnitude(1.1)).value == whole(3)
+  expect Magnitude(1.771561).log(Magnitude(1.1)).value == Magnitude(5.999999999999995)
+}
+
 test "a number that's only near a whole power keeps its logarithm" {
   expect whole((1 << 45) - 1).log(whole(2)).value < whole(45)
   expect Magnitude(1.00020001).log(Magnitude(1.0001)).value == Magnitude(1.9999999999993925)

@@ -46,6 +46,12 @@ test "a power's base is lost even if it's the next float to 10 or 0.1" {
   expect base.pow(tall).negligible == :left
 }
 
+test "a power that fits a float doesn't name its base, though 10 would give the same" {
+  exponent = Magnitude(0.001)
+  expect Magnitude(10.000000000000002).pow(exponent)
+    == Outcome { value: whole(10).pow(exponent).value }
+}
+
 test "a power doesn't name an operand that's meant to change nothing" {
   tall = Magnitude.tower(3, 400.0)
   expect tall.pow(each(zero, one, whole(-1))).negligible is none

@@ -134,6 +134,18 @@ test "a buyer with exactly enough isn't refused" {
   expect series_of(10_000.0, 0.9).terms_within(whole(40_951)) == :terms(whole(5))
 }
 
+test "the longest run of whole terms has an exact sum, and fits just that limit" {
+  (halving, total) = (series_of(F64(1 << 52), 0.5), (1 << 53) - 1)
+  expect halving.sum(whole(53)).value == whole(total)
+  expect halving.terms_within(whole(total)) == :terms(whole(53))
+  expect halving.terms_within(whole(total - 1)) == :terms(whole(52))
+}
+
+test "the fractions after a series' whole terms only fit a larger limit" {
+  expect series_of(1024.0, 0.5).terms_within(whole(2047)) == :terms(whole(11))
+  expect series_of(1024.0, 0.5).terms_within(whole(2048)) == :all
+}
+
 test "exactly enough money buys all of the whole prices, and 1 less doesn't" (seed: Int) {
   for_series(seed, written => {
     series = written.series()
@@ -148,6 +160,11 @@ test "exactly enough money buys all of the whole prices, and 1 less doesn't" (se
       }
     }
   })
+}
+
+test "a sum is exact while its terms are whole, and rounded after that" {
+  expect series_of(1e15, 1e-15).sum(whole(2)).value == whole(1_000_000_000_000_001)
+  expect series_of(1e15, 1e-15).sum(whole(3)).value == Magnitude(1000000000000001.1)
 }
 
 test "a positive term never lowers a sum, where the terms stop being whole" (seed: Int) {
