@@ -180,7 +180,7 @@ fn selections_by_sides(n: Magnitude, few: Magnitude, many: Magnitude) -> Magnitu
   }
 
   if exact_selections(n, few) is some(count) { return Magnitude.from_int(count) }
-  float_selections(n, few) else beyond_floats(stirling_count(many, [few]))
+  float_selections(n, few) else lifted_above_floats(stirling_count(many, [few]))
 }
 
 fn arrangements(n: Magnitude, k: Magnitude) -> Magnitude fails Problem {
@@ -197,7 +197,7 @@ fn arrangements(n: Magnitude, k: Magnitude) -> Magnitude fails Problem {
   if k == zero { return one }
   if k == one { return n }
   if exact_arrangements(n, k) is some(count) { return Magnitude.from_int(count) }
-  float_arrangements(n, k) else beyond_floats(huge_arrangements(n, k))
+  float_arrangements(n, k) else lifted_above_floats(huge_arrangements(n, k))
 }
 
 fn huge_arrangements(n: Magnitude, k: Magnitude) -> Magnitude fails Problem {
@@ -238,7 +238,7 @@ fn groupings(sizes: [Magnitude]) -> Magnitude fails Problem {
   if exact_groupings(sizes) is some(count) { return Magnitude.from_int(count) }
 
   (biggest, others) = (sizes[sizes.size - 1], sizes[..sizes.size - 1])
-  float_groupings(biggest, others) else beyond_floats(huge_groupings(biggest, others))
+  float_groupings(biggest, others) else lifted_above_floats(huge_groupings(biggest, others))
 }
 
 fn huge_groupings(biggest: Magnitude, others: [Magnitude]) -> Magnitude fails Problem {
@@ -252,7 +252,3 @@ fn huge_groupings(biggest: Magnitude, others: [Magnitude]) -> Magnitude fails Pr
   k = Magnitude.from_int(others.size)
   huge_arrangements(sum(biggest, k), k)
 }
-
-// Returns a count that's known to be beyond floats. Its rounded logarithm can fall just short of
-// the first layer, and then that layer's start is the nearest value.
-fn beyond_floats(rounded: Magnitude) -> Magnitude { max(rounded, stack(1, min_top)) }

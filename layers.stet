@@ -6,7 +6,7 @@ part of magnitude
 pub fn Magnitude.tower(layers: Layers, top: F64) -> Magnitude fails Problem {
   claim never panics except [assumption_failed]
 
-  Magnitude(top).raised(layers)
+  Magnitude(top).repeated_exp10(layers)
 }
 
 // Returns 10^self.
@@ -37,7 +37,7 @@ fn exponential_outcome(exponent: Magnitude, value: Magnitude) -> Outcome {
 }
 
 // Raises ten to the value, and then to that result, and so on, `times` times in all.
-fn Magnitude.raised(self, times: Layers) -> Magnitude fails Problem {
+fn Magnitude.repeated_exp10(self, times: Layers) -> Magnitude fails Problem {
   var value = self, left = times
 
   // Any value is positive and beyond floats within six steps. Each later one just adds a layer.
@@ -58,19 +58,32 @@ fn ten_to(exponent: Magnitude) -> Magnitude {
   if exponent.is_tiny() { return one }
   if exponent.is_plain() {
     power = float_exp10(exponent.key)
-    return if is_plain_top(power) { stack(0, power) } else { outside_floats(exponent.key) }
+    return if is_plain_top(power) { stack(0, power) } else { one_layer_from_log(exponent.key) }
   }
 
   layers = exponent.layers() + 1
   stack(if exponent.sign < 0 { -layers } else { layers }, exponent.top())
 }
 
-// Like `outside_floats`, for an exponent that may itself be too large for a float.
-fn ten_to_outside_floats(exponent: Magnitude) -> Magnitude {
-  require exponent.height() < max_layers
+// The next three are for a result that's known to be outside the range of normal floats. Rounding
+// can leave it just short of the first layer, and then that layer's start is the nearest value.
 
-  if exponent.is_plain() { outside_floats(exponent.key) } else { ten_to(exponent) }
+// Returns 10^log with one layer, which is a reciprocal if `log` is negative.
+fn one_layer_from_log(log: F64) -> Magnitude {
+  require log.is_finite()
+
+  if log > 0.0 { stack(1, max(log, min_top)) } else { stack(-1, max(-log, min_reciprocal_top)) }
 }
+
+// Returns 10^log with as many layers as it takes, since `log` may itself be too large for a float.
+fn any_layers_from_log(log: Magnitude) -> Magnitude {
+  require log.height() < max_layers
+
+  if log.is_plain() { one_layer_from_log(log.key) } else { ten_to(log) }
+}
+
+// Lifts a large value that has already been worked out, and not its logarithm.
+fn lifted_above_floats(rounded: Magnitude) -> Magnitude { max(rounded, stack(1, min_top)) }
 
 // The logarithm to base 10 of the value's size.
 fn Magnitude.exponent(self) -> Magnitude {

@@ -7,7 +7,7 @@ pub module
 
 must only panic explicitly
 
-part assumed, layers, sums, products, powers, series, fitting, printing, parsing
+part assumed, layers, wide, sums, products, powers, series, fitting, printing, parsing
 part counting, exact_counts, float_counts, stirling, true_counts, same_counts
 
 const max_float = 1.7976931348623157e308
@@ -202,18 +202,6 @@ fn from_finite(number: F64) -> Magnitude {
   if number == 0.0 { return zero }
 
   size = number.abs()
-  positive = if size >= min_float { stack(0, size) } else { outside_floats(float_log10(size)) }
+  positive = if size >= min_float { stack(0, size) } else { one_layer_from_log(float_log10(size)) }
   if number < 0.0 { positive.negated() } else { positive }
-}
-
-// Returns 10^exponent, for a value that's known to be outside the range of normal floats. A rounded
-// exponent can fall just short of the layer's start, and then that start is the nearest top.
-fn outside_floats(exponent: F64) -> Magnitude {
-  require exponent.is_finite()
-
-  if exponent > 0.0 {
-    stack(1, max(exponent, min_top))
-  } else {
-    stack(-1, max(-exponent, min_reciprocal_top))
-  }
 }

@@ -21,7 +21,7 @@ pub fn Magnitude.parse(text: Str) -> Magnitude fails Problem {
 
   (sign, unsigned) = split_sign(rest)
   var value = read_decimal(unsigned).times_sign(sign)
-  for run in reverse runs { value = value.raised(run.tens).times_sign(run.sign) }
+  for run in reverse runs { value = value.repeated_exp10(run.tens).times_sign(run.sign) }
   value
 }
 
@@ -52,14 +52,14 @@ fn read_decimal(text: Str) -> Magnitude fails Problem {
   // The whole numbers are added first. That's exact, so it doesn't matter where the point was.
   (place, mantissa_log) = place_and_log(digits, whole.size)
   exponent = sum(read_whole(exponent_digits).times_sign(exponent_sign), from_finite(place))
-  ten_to_outside_floats(sum(exponent, from_finite(mantissa_log)))
+  any_layers_from_log(sum(exponent, from_finite(mantissa_log)))
 }
 
 fn read_whole(digits: Str) -> Magnitude {
   if digits.to_float() is some(number) { return from_finite(number) }
 
   (place, mantissa_log) = place_and_log(digits, digits.size)
-  outside_floats(place + mantissa_log)
+  one_layer_from_log(place + mantissa_log)
 }
 
 // Takes the number that these digits spell, with a point after `whole_size` of them, as

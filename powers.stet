@@ -139,7 +139,7 @@ fn Magnitude.whole_if_exact(self, base: Magnitude, log: Magnitude) -> Magnitude 
 // Whether the true logarithm of a number near 1 is within `max_log_correction` of `exponent`.
 fn has_log_near(number: F64, base: F64, exponent: F64) -> Bool {
   times = exponent.abs().to_int() else return false
-  power = Wide.of(base).raised(times) else return false
+  power = Wide.of(base).pow(times) else return false
 
   // This is the number over the true power, less 1, which is also the gap between their logarithms.
   gap = if exponent > 0.0 {
@@ -188,7 +188,7 @@ fn positive_factorial(n: Magnitude) -> Magnitude fails Problem {
     if gamma.is_finite() { return from_finite(gamma) }
 
     exponent = (n.key + 1.0).ln_gamma() / ln_10
-    if exponent.is_finite() { return outside_floats(exponent) }
+    if exponent.is_finite() { return one_layer_from_log(exponent) }
   }
 
   // n is over 10^305, so (n / e)^n is the only part of Stirling's formula that reaches the top
@@ -223,7 +223,7 @@ fn positive_power(base: Magnitude, exponent: Magnitude) -> Magnitude fails Probl
   }
 
   log = product(base.exponent(), exponent)
-  if are_plain { ten_to_outside_floats(log) } else { log.exp10().value }
+  if are_plain { any_layers_from_log(log) } else { log.exp10().value }
 }
 
 fn lost_in_power(base: Magnitude, exponent: Magnitude, power: Magnitude) -> Operand? {

@@ -64,6 +64,16 @@ fn product(a: Magnitude, b: Magnitude) -> Magnitude {
   ten_to(sum(a.exponent(), b.exponent())).times_sign(a.sign * b.sign)
 }
 
+// Multiplies two finite floats, neither of which is zero.
+fn float_product(a: F64, b: F64) -> Magnitude {
+  require a.is_finite(), b.is_finite(), a != 0.0, b != 0.0
+
+  if is_normal(a * b) { return from_finite(a * b) }
+
+  size = one_layer_from_log(float_log10(a.abs()) + float_log10(b.abs()))
+  if (a < 0.0) == (b < 0.0) { size } else { size.negated() }
+}
+
 fn quotient(a: Magnitude, b: Magnitude) -> Magnitude {
   require a != zero, b != zero
 
@@ -73,6 +83,6 @@ fn quotient(a: Magnitude, b: Magnitude) -> Magnitude {
   if are_plain and is_normal(a.key / b.key) { return from_finite(a.key / b.key) }
 
   exponent = sum(a.exponent(), b.exponent().negated())
-  size = if are_plain { ten_to_outside_floats(exponent) } else { ten_to(exponent) }
+  size = if are_plain { any_layers_from_log(exponent) } else { ten_to(exponent) }
   size.times_sign(a.sign * b.sign)
 }

@@ -57,16 +57,6 @@ fn sum_factor(large: Magnitude, small: Magnitude) -> F64 {
   if large.sign == small.sign { 1.0 + log_ratio.exp() } else { -log_ratio.expm1() }
 }
 
-// Multiplies two finite floats, neither of which is zero.
-fn float_product(a: F64, b: F64) -> Magnitude {
-  require a.is_finite(), b.is_finite(), a != 0.0, b != 0.0
-
-  if is_normal(a * b) { return from_finite(a * b) }
-
-  size = outside_floats(float_log10(a.abs()) + float_log10(b.abs()))
-  if (a < 0.0) == (b < 0.0) { size } else { size.negated() }
-}
-
 // Returns log10 |small / large|, for values of at most one layer that aren't both plain.
 fn exponent_gap(large: Magnitude, small: Magnitude) -> F64 {
   require large != zero, small != zero
