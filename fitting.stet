@@ -139,49 +139,3 @@ fn Series.total_if_within(self, count: Magnitude, limit: Magnitude) -> Magnitude
 
   if total <= limit { total } else { none }
 }
-
-// A count's rank is its position among all the whole numbers that a Magnitude can hold. Positive
-// floats are in the same order as their bits, and from 2^53 on they're all whole.
-const plain_ranks: i128 = max_exact + floats_between(max_exact, max_float) + 1
-const ranks_per_layer: i128 = floats_between(min_top, max_float) + 1
-const last_rank: i128 = plain_ranks + max_layers * ranks_per_layer - 1
-
-type Rank = i128 where 0 <= it <= last_rank
-
-// The rank of a value's whole part.
-fn rank_of(count: Magnitude) -> Rank {
-  require count.sign > 0, not count.is_tiny()
-
-  if not count.is_plain() {
-    lower_layers = (count.layers() - 1) * ranks_per_layer
-    return plain_ranks + lower_layers + floats_between(min_top, count.top())
-  }
-
-  if count.key < max_exact {
-    Int(count.key)
-  } else {
-    max_exact + floats_between(max_exact, count.key)
-  }
-}
-
-fn count_at(rank: Rank) -> Magnitude {
-  claim result >= zero and result.is_whole() and (result == zero) == (rank == 0)
-
-  if rank < max_exact { return Magnitude.from_int(Int(rank)) }
-  if rank < plain_ranks { return stack(0, float_after(max_exact, rank - max_exact)) }
-
-  stacked = rank - plain_ranks
-  stack(Int(stacked / ranks_per_layer) + 1, float_after(min_top, stacked % ranks_per_layer))
-}
-
-fn floats_between(low: F64, high: F64) -> i128 {
-  claim -(1 << 64) < result < 1 << 64
-
-  i128(high.bits()) - i128(low.bits())
-}
-
-fn float_after(start: F64, steps: i128) -> F64 {
-  require steps >= 0, steps <= floats_between(start, max_float)
-
-  F64.from_bits(start.bits() + u64(steps))
-}

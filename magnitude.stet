@@ -7,7 +7,7 @@ pub module
 
 must only panic explicitly
 
-part assumed, layers, wide, sums, products, powers, series, fitting, printing, parsing
+part assumed, layers, numbering, wide, sums, products, powers, series, fitting, printing, parsing
 part counting, exact_counts, float_counts, stirling, true_counts, same_counts
 
 const max_float = 1.7976931348623157e308

@@ -80,6 +80,20 @@ test "values are ordered across layers and signs" {
   }
 }
 
+test "neighboring values have neighboring step numbers, even across a layer's edge" {
+  (low, high) = each(
+    (stack(-3, min_top), stack(-2, max_float)),
+    (stack(-2, min_top), stack(-1, max_float)),
+    (stack(-1, min_reciprocal_top), Magnitude(min_float)),
+    (Magnitude(F64(1).nextafter(0.0)), one),
+    (Magnitude(max_float), stack(1, min_top)),
+    (stack(1, max_float), stack(2, min_top)),
+  )
+
+  expect step_number(high) - step_number(low) == 1
+  if not high.is_tiny() { expect size_at(step_number(high)) == high }
+}
+
 test "neighboring counts have neighboring ranks, even across a layer's edge" {
   neighbors = [
     (Magnitude.from_int(max_exact - 1), Magnitude.from_int(max_exact)),
@@ -106,7 +120,7 @@ test "the first guess at how many terms fit is within a term of the answer" {
 
 test "the search finds how many terms fit from any guess" {
   series = Series { first: one, ratio: Magnitude(2) }
-  guess = each(i128(0), 1, 9, 10, plain_ranks, last_rank)
+  guess = each(i128(0), 1, 9, 10, rank_of(stack(1, min_top)), last_rank)
   expect series.search(Magnitude(1000), guess) == Magnitude(9)
 }
 

@@ -151,18 +151,6 @@ fn has_log_near(number: F64, base: F64, exponent: F64) -> Bool {
   gap.abs() <= max_log_correction * number.ln().abs()
 }
 
-// Numbers the positive values in order, so that neighbors differ by 1, even across a layer's edge.
-fn step_number(size: Magnitude) -> i128 {
-  if size.is_plain() { return floats_between(min_float, size.top()) }
-
-  lower_layers = (size.layers() - 1) * ranks_per_layer
-  if size.is_tiny() {
-    return -1 - lower_layers - floats_between(min_reciprocal_top, size.top())
-  }
-
-  floats_between(min_float, max_float) + 1 + lower_layers + floats_between(min_top, size.top())
-}
-
 // Returns self!, which for a fraction is gamma(self + 1).
 pub fn Magnitude.factorial(self) -> Outcome fails Problem {
   claim never panics except [assumption_failed]
