@@ -7,8 +7,11 @@ pub module
 
 must only panic explicitly
 
-part assumed, layers, numbering, wide, sums, products, powers, series, fitting, printing, parsing
+part assumed, layers, numbering, wide
+part sums, products, powers, logarithms, whole_logarithms, factorials
+part series, fitting
 part counting, exact_counts, float_counts, stirling, true_counts, same_counts
+part printing, parsing
 
 const max_float = 1.7976931348623157e308
 const min_float = 2.2250738585072014e-308  // Smaller floats are subnormal, and have fewer digits.
@@ -106,6 +109,8 @@ pub Problem is Shown {
 pub const zero: Magnitude = Magnitude { sign: 0, level: 0, key: 0.0 }
 pub const one: Magnitude = Magnitude { sign: 1, level: 0, key: 1.0 }
 
+const ten: Magnitude = Magnitude { sign: 1, level: 0, key: 10.0 }
+const tenth: Magnitude = Magnitude { sign: 1, level: 0, key: 0.1 }
 const largest: Magnitude = Magnitude { sign: 1, level: max_layers, key: max_float }
 
 // Converts a float, as in `Magnitude(2.5)`. It's exact, unless the float is subnormal.
