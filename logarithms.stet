@@ -32,7 +32,8 @@ pub fn Magnitude.log(self, base: Magnitude) -> Outcome fails Problem {
   if base_log == zero { fail :logarithm_undefined }
   if log == zero { return Outcome { value: zero } }
 
-  value = @whole_if_exact(base, quotient(log, base_log))
+  rounded = quotient(log, base_log)
+  value = whole_log(self, base, rounded) else rounded
   if value.abs() == log.abs() and not is_decimal_base(base) {
     return Outcome { value, negligible: :right }
   }

@@ -16,6 +16,11 @@ part printing, parsing
 const max_float = 1.7976931348623157e308
 const min_float = 2.2250738585072014e-308  // Smaller floats are subnormal, and have fewer digits.
 
+// The largest power of ten that a float holds. Scaling by it brings either end of the floats, and
+// the values just beyond them, to where floats have room to work.
+const max_float_power_of_ten = 1e308
+const max_float_exponent = 308.0
+
 // These are the least floats for which 10^top is over max_float, and 10^-top is under min_float.
 // So each layer starts just where the one before it ends.
 const min_top = 308.25471555991675
@@ -171,6 +176,10 @@ fn Magnitude.is_plain(self) -> Bool { @level == 0 }
 
 // A tiny value is the reciprocal of a stack.
 fn Magnitude.is_tiny(self) -> Bool { @height() < 0 }
+
+// Whether the value is within a factor of 2 of 1. There, taking 1 from it or taking its logarithm
+// cancels its leading digits, which magnifies any rounding error that it had.
+fn Magnitude.is_near_one(self) -> Bool { @is_plain() and 0.5 < @key < 2.0 }
 
 // The count of layers, which is negative for a tiny value, whatever the sign.
 fn Magnitude.height(self) -> Level {

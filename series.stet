@@ -175,7 +175,7 @@ fn unit_sum(ratio: Magnitude, count: Magnitude) -> Magnitude fails Problem {
   power = ratio.pow(count).value
   growth = sum(ratio, one.negated())
   if power.is_plain() {
-    rise = if 0.5 < power.key < 2.0 {
+    rise = if power.is_near_one() {
       from_finite(float_expm1(count.key * ratio.top().ln()))
     } else {
       sum(power, one.negated())

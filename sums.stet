@@ -63,8 +63,15 @@ fn exponent_gap(large: Magnitude, small: Magnitude) -> F64 {
 
   // A plain operand is brought near 1 first. Its own logarithm could round to the other's top, and
   // then two different numbers would cancel.
-  if small.is_plain() { return (small.top() / 1e308).log10() - (large.top() - 308.0) }
-  if large.is_plain() { return (308.0 - small.top()) - (large.top() * 1e308).log10() }
+  (scale, scale_log) = (max_float_power_of_ten, max_float_exponent)
+  if small.is_plain() {
+    return (small.top() / scale).log10() - (large.top() - scale_log)
+  }
+
+  if large.is_plain() {
+    return (scale_log - small.top()) - (large.top() * scale).log10()
+  }
+
   small.exponent().key - large.exponent().key
 }
 
