@@ -106,3 +106,7 @@ fn float_exp10(exponent: F64) -> F64 {
 
   F64(10).pow(exponent)
 }
+
+// Whether a base is 10 or 0.1, which change nothing in a power or a logarithm. Testing for a
+// logarithm of 1 or -1 wouldn't do, since those of the next floats round to it too.
+fn is_decimal_base(base: Magnitude) -> Bool { base == ten or base == tenth }

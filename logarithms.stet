@@ -34,10 +34,19 @@ pub fn Magnitude.log(self, base: Magnitude) -> Outcome fails Problem {
 
   rounded = quotient(log, base_log)
   value = whole_log(self, base, rounded) else rounded
-  if value.abs() == log.abs() and not is_decimal_base(base) {
-    return Outcome { value, negligible: :right }
-  }
+  Outcome { value, negligible: lost_in_log(self, base, log, base_log, value.abs()) }
+}
 
-  is_lost = value.abs() == quotient(one, base_log).abs() and not is_decimal_base(self)
-  Outcome { value, negligible: if is_lost { :left } else { none } }
+// `log` and `base_log` are the operands' logarithms to base 10, and `size` is the result's size.
+fn lost_in_log(
+  number: Magnitude,
+  base: Magnitude,
+  log: Magnitude,
+  base_log: Magnitude,
+  size: Magnitude,
+) -> Operand? {
+  require base_log != zero
+
+  if size == log.abs() and not is_decimal_base(base) { return :right }
+  if size == quotient(one, base_log).abs() and not is_decimal_base(number) { :left } else { none }
 }

@@ -73,6 +73,8 @@ pub type Operand = left | right
 // have changed the result's size, but was too small to. If both were, it's the right one.
 pub data Outcome { value: Magnitude, negligible: Operand? = none }
 
+// The rule that each claim on an Outcome uses. The claim says when each operand counts as lost, and
+// this says which one is then named.
 spec fn lost_operand(is_left_lost: Bool, is_right_lost: Bool) -> Operand? {
   if is_right_lost { :right } else if is_left_lost { :left } else { none }
 }

@@ -86,6 +86,3 @@ fn lost_in_power(base: Magnitude, exponent: Magnitude, power: Magnitude) -> Oper
   if power.is_plain() or is_decimal_base(base) { return none }
   if power.exponent().abs() == exponent.abs() { :left } else { none }
 }
-
-// Testing for a logarithm of 1 or -1 wouldn't do, since those of the next floats round to it too.
-fn is_decimal_base(base: Magnitude) -> Bool { base == ten or base == tenth }

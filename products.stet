@@ -5,14 +5,13 @@ part of magnitude
 // Returns self * other. While both and their product are normal floats, it's the floats' own
 // product. A negligible operand's sign still counts.
 pub fn Magnitude.mul(self, other: Magnitude) -> Outcome {
-  spec is_right_lost = other.abs() != one and result.value.abs() == @abs()
-  spec is_left_lost = @abs() != one and result.value.abs() == other.abs()
+  spec size = result.value.abs()
+  spec is_right_lost = size != zero and other.abs() != one and size == @abs()
+  spec is_left_lost = size != zero and @abs() != one and size == other.abs()
 
   claim never panics except [assumption_failed]
   claim result.value.sign == @sign * other.sign
-  claim (result.negligible == :right) == (result.value != zero and is_right_lost)
-  claim (result.negligible == :left)
-    == (result.value != zero and is_left_lost and not is_right_lost)
+  claim result.negligible == lost_operand(is_left_lost, is_right_lost)
 
   if self == zero or other == zero { return Outcome { value: zero } }
 

@@ -4,10 +4,11 @@ part of magnitude
 
 // Returns self + other. While both and their sum are normal floats, it's the floats' own sum.
 pub fn Magnitude.add(self, other: Magnitude) -> Outcome {
+  spec is_right_lost = other != zero and result.value == self
+  spec is_left_lost = self != zero and result.value == other
+
   claim never panics except [assumption_failed]
-  claim (result.negligible == :right) == (other != zero and result.value == self)
-  claim if result.negligible == :left { self != zero and result.value == other }
-  claim if self != zero and result.value == other { result.negligible is not none }
+  claim result.negligible == lost_operand(is_left_lost, is_right_lost)
 
   value = sum(self, other)
   if other != zero and value == self { return Outcome { value, negligible: :right } }
