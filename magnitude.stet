@@ -9,7 +9,7 @@ must only panic explicitly
 
 part assumed, layers, numbering, wide
 part sums, products, powers, logarithms, whole_logarithms, factorials
-part series, fitting
+part series, exact_series, rounded_series, fitting
 part counting, exact_counts, float_counts, stirling, true_counts, same_counts
 part printing, parsing
 

@@ -5,24 +5,6 @@ part of magnitude
 // The terms first, first * ratio, first * ratio^2 and so on.
 pub data Series { first: Magnitude, ratio: Magnitude }
 
-// Up to this many terms are added one by one, which is exact wherever floats can be. With a whole
-// ratio other than 0, 1 or -1, the sum of any more is beyond 2^53.
-const max_stepped_terms = 64
-
-// If a ratio is a fraction, each whole term after the first uses up one of its factors. A number
-// under 2^53 has at most 52 prime factors.
-const max_whole_terms = 53
-
-// A series that shrinks this fast is added one by one until it converges, within 80 terms. Its late
-// terms are as small as rounding errors, so changing to the formula could lower its sum.
-const max_quick_ratio = 0.625
-
-// Adding or subtracting a float this small leaves 1 as it was. It's 2^-54.
-const lost_beside_one = 5.551115123125783e-17
-
-// A larger unit sum, or its last term, may be beyond floats, where only about 12 digits are kept.
-const max_precise_multiple: Magnitude = Magnitude { sign: 1, level: 0, key: 1e307 }
-
 // Returns the sum of the first `count` terms. It's exact if they're all whole, with the ratio taken
 // as its shortest digits, and the first term and the sum are under 2^53 in size.
 //
@@ -74,149 +56,4 @@ fn Series.total(self, count: Magnitude) -> Magnitude fails Problem {
   // Rounding mustn't make more terms of the same sign add up to less.
   rounded = @rounded_total(count)
   if @ratio > zero and rounded.abs() < exact.abs() { exact } else { rounded }
-}
-
-// The first few terms of a series, which are all whole, and their exact sum.
-type WholeStart { terms: Int, total: Int }
-
-// Finds the longest start, of 2 to `count` terms, whose sum is under 2^53 in size. It returns none
-// if there isn't one, or if the rounded sum can do without it.
-fn Series.whole_start(self, count: Magnitude) -> WholeStart? {
-  // A longer series isn't all whole. Unless its terms halve or shrink faster, the first fraction
-  // among them is too large to be lost in rounding.
-  is_long = count > Magnitude.from_int(max_whole_terms)
-  if is_long and not (0.0 < @ratio.key <= 0.5) { return none }
-
-  // With a whole ratio, floats already add whole terms exactly.
-  if count <= one or not @ratio.is_plain() or @ratio.is_whole() { return none }
-
-  var term = try @first.to_int()
-  (numerator, denominator) = try written_fraction(@ratio.top())
-  var total = term
-  var start: WholeStart? = none
-  for terms in 2..=if is_long { max_whole_terms } else { try count.to_int() } {
-    if term % denominator != 0 { break }
-
-    // An alternating sum can pass 2^53 and come back, but not from beyond an Int.
-    term = (term / denominator).checked_mul(numerator * @ratio.sign) else break
-    total = total.checked_add(term) else break
-    if -max_exact < total < max_exact { start = WholeStart { terms, total } }
-  }
-
-  start
-}
-
-// The fraction that a float's shortest digits spell, in lowest terms, for a positive float that
-// isn't whole. It's none if the denominator is beyond an Int.
-fn written_fraction(size: F64) -> (Int, Int)? {
-  claim if result is some((numerator, denominator)) { numerator >= 0 and denominator >= 1 }
-
-  (digits, exponent) = float_digits(size)
-  var numerator = digits, denominator = 1
-  for _ in exponent..0 {
-    // The digits don't end in 0, so they can't cancel both factors of a ten.
-    common = if numerator % 2 == 0 { 2 } else if numerator % 5 == 0 { 5 } else { 1 }
-    numerator /= common
-    denominator = try denominator.checked_mul(10 / common)
-  }
-
-  (numerator, denominator)
-}
-
-fn Series.rounded_total(self, count: Magnitude) -> Magnitude fails Problem {
-  claim if @ratio >= zero and fails { @ratio > one and fails :too_many_layers }
-  claim never fails :invalid_count
-  claim if count == zero { succeeds and result == zero }
-  claim if count == one or (count > one and @ratio == zero) { succeeds and result == @first }
-
-  // A tall ratio equals its own powers, so a first term that cancels the ratio would cancel them
-  // all. That term is lost beside the second, which is 1 or -1, so the sum starts from there.
-  if count > one and @ratio.height() > 0 and product(@first, @ratio).abs() == one {
-    return unit_sum(@ratio, sum(count, one.negated())).times_sign(@first.sign * @ratio.sign)
-  }
-
-  multiple = unit_sum(@ratio, count)
-  if multiple == one { return @first }
-
-  total = product(@first, multiple)
-  has_lost_digits = total.is_plain() and multiple.abs() > max_precise_multiple
-  if has_lost_digits { @steep_sum(count) else total } else { total }
-}
-
-// Sums a series whose last term dwarfs its first, and whose sum is roughly known to be a float. The
-// ratio's power is applied in halves, since the whole of it may not be one. It returns none unless
-// the operands are floats and the terms grow.
-fn Series.steep_sum(self, count: Magnitude) -> Magnitude? {
-  are_plain = @first.is_plain() and @ratio.is_plain() and count.is_plain()
-  if not are_plain or @ratio == one { return none }
-
-  ratio = @ratio.key
-  half_count = ((count.key - 1.0) / 2.0).floor()
-  half = ratio.pow(half_count)
-  left_over = ratio.pow((count.key - 2.0 * half_count) - 1.0)
-  total = @first.key * half * left_over * (ratio / (ratio - 1.0)) * half
-  if is_normal(total) { return from_finite(total) }
-
-  // It has only just overflowed, and a higher top could be over the rougher sum of more terms.
-  stack(1, min_top).times_sign(if total < 0.0 { -1 } else { 1 })
-}
-
-// Returns 1 + ratio + ratio^2 + …, to `count` terms.
-fn unit_sum(ratio: Magnitude, count: Magnitude) -> Magnitude fails Problem {
-  if count <= one or ratio == one { return count }
-  if ratio == zero or ratio.is_tiny() { return one }
-
-  if ratio.is_plain() {
-    if has_converged(ratio.key, count) { return endless_sum(ratio) }
-    if stepped_sum(ratio, count) is some(total) { return total }
-  }
-
-  // The sum is (ratio^count - 1) / (ratio - 1).
-  power = ratio.pow(count).value
-  growth = sum(ratio, one.negated())
-  if power.is_plain() {
-    rise = if power.is_near_one() {
-      from_finite(float_expm1(count.key * ratio.top().ln()))
-    } else {
-      sum(power, one.negated())
-    }
-
-    return rise.div(growth).value
-  }
-
-  // The 1 is lost, so this works from the last term. Dividing the power by `growth` would be wrong
-  // in a tall stack, where the two are equal, and would lose digits where the sum fits a float.
-  last_term = ratio.pow(sum(count, one.negated())).value
-  product(last_term, quotient(ratio, growth))
-}
-
-// Whether the terms after the first `count` are too small to change the sum.
-fn has_converged(ratio: F64, count: Magnitude) -> Bool {
-  ratio.abs() < 1.0 and (not count.is_plain() or ratio.abs().pow(count.key) <= lost_beside_one)
-}
-
-// What a unit sum converges to, for a ratio between -1 and 1.
-fn endless_sum(ratio: Magnitude) -> Magnitude {
-  require ratio < one
-
-  quotient(one, sum(one, ratio.negated()))
-}
-
-// Adds up a short series by Horner's rule. It returns none if that would overflow, or if it would
-// round terms that have alternating signs, since the errors could outgrow their sum.
-fn stepped_sum(ratio: Magnitude, count: Magnitude) -> Magnitude? {
-  terms = try count.to_int()
-  if terms > max_stepped_terms and not (0.0 < ratio.key <= max_quick_ratio) { return none }
-
-  var total = 0.0
-  for _ in 0..terms {
-    next = total * ratio.key + 1.0
-    if ratio < zero and total.mul_add(ratio.key, 1.0 - next) != 0.0 { return none }
-    total = next
-  }
-
-  if not total.is_finite() { return none }
-
-  // Rounding mustn't take a shrinking series past what it converges to.
-  if zero < ratio < one { min(from_finite(total), endless_sum(ratio)) } else { from_finite(total) }
 }
