@@ -6,25 +6,35 @@ part of magnitude
 // under 2^53 has at most 52 prime factors.
 const max_whole_terms = 53
 
+// Unless the terms halve or shrink faster, the first fraction among them is too large to be lost in
+// rounding.
+const max_vanishing_ratio = 0.5
+
+// How many of the first `count` terms to try adding in integers. It returns none if the rounded sum
+// can do without that.
+fn Series.terms_to_add_exactly(self, count: Magnitude) -> Int? {
+  // A long series isn't all whole, so its exact start only matters if rounding could lose the rest.
+  if count > Magnitude.from_int(max_whole_terms) {
+    can_vanish = @ratio.is_plain() and 0.0 < @ratio.key <= max_vanishing_ratio
+    return if can_vanish { max_whole_terms } else { none }
+  }
+
+  // With a whole ratio, floats already add whole terms exactly.
+  if @ratio.is_plain() and not @ratio.is_whole() { count.to_int() } else { none }
+}
+
 // The first few terms of a series, which are all whole, and their exact sum.
 type WholeStart { terms: Int, total: Int }
 
-// Finds the longest start, of 2 to `count` terms, whose sum is under 2^53 in size. It returns none
-// if there isn't one, or if the rounded sum can do without it.
-fn Series.whole_start(self, count: Magnitude) -> WholeStart? {
-  // A longer series isn't all whole. Unless its terms halve or shrink faster, the first fraction
-  // among them is too large to be lost in rounding.
-  is_long = count > Magnitude.from_int(max_whole_terms)
-  if is_long and not (0.0 < @ratio.key <= 0.5) { return none }
-
-  // With a whole ratio, floats already add whole terms exactly.
-  if count <= one or not @ratio.is_plain() or @ratio.is_whole() { return none }
+// Finds the longest start, of 2 to `most_terms` terms, whose sum is under 2^53 in size.
+fn Series.whole_start(self, most_terms: Int) -> WholeStart? {
+  require @ratio.is_plain(), not @ratio.is_whole()
 
   var term = try @first.to_int()
   (numerator, denominator) = try written_fraction(@ratio.top())
   var total = term
   var start: WholeStart? = none
-  for terms in 2..=if is_long { max_whole_terms } else { try count.to_int() } {
+  for terms in 2..=most_terms {
     if term % denominator != 0 { break }
 
     // An alternating sum can pass 2^53 and come back, but not from beyond an Int.

@@ -1,4 +1,7 @@
 // Sums of geometric series.
+//
+// `sum` checks the count and names a lost term. The value is `total`, which fitting.stet also
+// searches over. `method` says which way each series is added up.
 
 part of magnitude
 
@@ -49,11 +52,38 @@ fn Series.total(self, count: Magnitude) -> Magnitude fails Problem {
   claim if count == zero { succeeds and result == zero }
   claim if count == one or (count > one and @ratio == zero) { succeeds and result == @first }
 
-  start = @whole_start(count) else return @rounded_total(count)
-  exact = Magnitude.from_int(start.total)
-  if count.to_int() == start.terms { return exact }
+  match @method(count) {
+    :no_terms => zero
+    :first_term => @first
+    :exact(total) => Magnitude.from_int(total)
+    :rounded => @rounded_total(count)
+    :rounded_past(start) => larger_in_size(@rounded_total(count), Magnitude.from_int(start))
+  }
+}
 
-  // Rounding mustn't make more terms of the same sign add up to less.
-  rounded = @rounded_total(count)
-  if @ratio > zero and rounded.abs() < exact.abs() { exact } else { rounded }
+// The ways to add up a series.
+type Method =
+  | no_terms
+  // There's one term, or the rest are 0.
+  | first_term
+  // The terms are all whole, and exact_series.stet has found this sum.
+  | exact(Int)
+  // rounded_series.stet works it out, as it does for most series.
+  | rounded
+  // The first few terms are whole and have this exact sum, and the rest have the same sign. The sum
+  // is rounded, but never to less than that start, since adding terms mustn't lower it.
+  | rounded_past(Int)
+
+fn Series.method(self, count: Magnitude) -> Method {
+  if count == zero { return :no_terms }
+  if count == one or @ratio == zero { return :first_term }
+
+  most_terms = @terms_to_add_exactly(count) else return :rounded
+  start = @whole_start(most_terms) else return :rounded
+  if count.to_int() == start.terms { return :exact(start.total) }
+  if @ratio > zero { :rounded_past(start.total) } else { :rounded }
+}
+
+fn larger_in_size(a: Magnitude, b: Magnitude) -> Magnitude {
+  if a.abs() < b.abs() { b } else { a }
 }
