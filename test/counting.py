@@ -1,11 +1,11 @@
-#!/usr/bin/env python3
+#!/usr/bin/env -S python3 -B
 """Compares choose, arrange and split with the factorials that define them, and times them.
 
 Usage: test/counting.py [SEED [CASES]], where CASES is the count for each operation.
 
-Errors are measured as in accuracy.py. The reference simply subtracts the factorials' logarithms, so
-it needs enough digits for all that cancel. Operands over 10^420 would need too many, so they have a
-formula of their own.
+support/values.py says how an error is measured. The reference simply subtracts the factorials'
+logarithms, so it needs enough digits for all that cancel. Operands over 10^420 would need too many,
+so they have a formula of their own.
 """
 import decimal
 import functools
@@ -16,15 +16,16 @@ import resource
 import sys
 from decimal import Decimal
 
-sys.dont_write_bytecode = True
-
-from accuracy import BERNOULLI, MIN_TOP, PI, UNIT, Stack, ask, built_calculator, offset
+from support.calculator import ask, built_calculator, report
+from support.operands import offset
+from support.values import BERNOULLI, MIN_TOP, PI, UNIT, Stack, use_digits
 
 MAX_FLOAT = sys.float_info.max
 MAX_TOP = 420  # Of an operand with one layer, whose digits the reference has to keep.
 DIGITS = MAX_TOP + 40
 
-decimal.getcontext().prec = DIGITS
+use_digits(DIGITS)
+
 LN_10 = Decimal(10).ln()
 LN_TAU = (2 * PI).ln()
 
@@ -206,8 +207,7 @@ def main(seed=1, count=600):
         sizes = [*map(whole, [2, 19, 1e18, 1e303, MAX_FLOAT]), Stack(1, 1, 400.0)]
         wrong += wrong_answers(calculator, "split", [[size] * 100_000 for size in sizes])
 
-    print(*wrong[:20], f"{len(wrong)} answers were wrong or slow.", sep="\n")
-    return 1 if wrong else 0
+    return report(wrong)
 
 
 if __name__ == "__main__":

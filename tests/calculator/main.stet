@@ -1,4 +1,5 @@
-// Answers test/accuracy.py. Each line of input is an operation and its operands, separated by tabs.
+// Answers the Python scripts in test/, which all ask through test/support/calculator.py. Each line
+// of input is an operation and its operands, separated by tabs.
 import io
 import magnitude { Decimals, Digits, Magnitude, Series }
 
